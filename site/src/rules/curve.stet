@@ -1,0 +1,50 @@
+// Plain geometry on lines that are made of points.
+import vectors { Vec2, vec2 }
+
+pub type Point = Vec2<F64>
+
+pub fn point(x: F64, y: F64) -> Point { vec2(x, y) }
+
+pub fn mix(from: F64, to: F64, fraction: F64) -> F64 { from + (to - from) * fraction }
+
+// Rises gently from 0 to 1 as `value` goes from `start` to `end`.
+pub fn ease(value: F64, start: F64, end: F64) -> F64 {
+  fraction = ((value - start) / (end - start)).clamp(0.0, 1.0)
+  fraction * fraction * (3.0 - 2.0 * fraction)
+}
+
+// Spaces `count` points evenly along a line, from its first point to its last.
+pub fn resampled(line: [Point], count: Size) -> List<Point> {
+  require line.size >= 2, count >= 2
+
+  var distances: List<F64> = [0.0]
+  for i in 1..line.size {
+    distances.push(distances[i - 1] + (line[i] - line[i - 1]).length())
+  }
+
+  List.filled_by(count, step => {
+    wanted = distances[line.size - 1] * F64(step) / F64(count - 1)
+    next = distances.partition_point(distance => distance < wanted).clamp(1, line.size - 1)
+    gap = distances[next] - distances[next - 1]
+    if gap == 0.0 { return line[next] }
+    line[next - 1].mix(line[next], (wanted - distances[next - 1]) / gap)
+  })
+}
+
+// Takes the shake out of a line, and leaves its ends where they are.
+pub fn smoothed(take line: List<Point>, passes: Int) -> List<Point> {
+  for _ in 0..passes {
+    before = copy line
+    for i in 1..line.size - 1 {
+      line[i] = (before[i - 1] + before[i] * 2.0 + before[i + 1]) / 4.0
+    }
+  }
+
+  line
+}
+
+expect resampled([point(0, 0), point(3, 0), point(3, 1)], 3)
+  == [point(0, 0), point(2, 0), point(3, 1)]
+
+expect smoothed([point(0, 0), point(4, 1), point(0, 2)], 1)
+  == [point(0, 0), point(2, 1), point(0, 2)]

@@ -1,0 +1,58 @@
+import ./patterns { Pattern }
+
+const slope = [point(16, 100), point(100, 300), point(200, 500)]
+
+test "a straight stroke makes a cone of its size" {
+  made = cast([point(16, 100), point(216, 420)])
+  expect made.crown_y == 100.0
+  expect made.bell.rings[0] == Ring { radius: 32_000, depth: 0, wall: 43_200 }
+  expect made.bell.rings[16] == Ring { radius: 232_000, depth: 320_000, wall: 43_200 }
+  expect (made.bell.widest_radius(), made.bell.height()) == (432_000, 640_000)
+}
+
+test "a side makes the same bell if it's drawn upward, on the left, or on both sides" {
+  left = slope.map(place => point(-place.x, place.y))
+  expect cast(slope.reversed()) == cast(slope)
+  expect cast(left) == cast(slope)
+  expect cast(left.reversed() + slope) == cast(slope)
+}
+
+test "a hook at the end of the stroke is left out" {
+  expect cast(slope.list() + [point(260, 440)]) == cast(slope)
+}
+
+test "a side that starts away from the axis gets a crown" {
+  made = cast([point(216, 200), point(216, 500)])
+  expect made.bell.rings[0].radius == 32_000
+  expect made.crown_y.is_near(172.0, 1e-9)
+}
+
+test "a stroke that leaves the sheet is held at its edge" {
+  expect cast([point(16, -900), point(900, 900)]) == cast([point(16, 60), point(340, 540)])
+}
+
+test "a dot, a level line and a line down the axis aren't bells" {
+  expect cast([]) fails :too_short
+  expect cast([point(100, 100)]) fails :too_short
+  expect cast([point(0, 100), point(300, 169)]) fails :too_short
+  expect cast([point(0, 100), point(39, 500)]) fails :too_narrow
+}
+
+test "each pattern can be cast" {
+  for pattern in Pattern.all { expect cast(pattern.stroke()).bell.height() > 300_000 }
+}
+
+fn expect_stacked(stroke: [Point]) {
+  made = cast(stroke) catch _ { return }
+  rings = made.bell.rings
+  expect rings[0].depth == 0
+  for i in 1..ring_count { expect rings[i - 1].depth <= rings[i].depth }
+}
+
+test "any scribble is refused, or makes rings that are stacked downward" (moves: List<(i16, i16)>) {
+  expect_stacked(moves.map(((x, y)) => point(F64(x % 400), F64(y % 310) + 310.0)))
+}
+
+test "so does a stroke of wild numbers" (places: List<(F64, F64)>) {
+  expect_stacked(places.map(((x, y)) => point(x, y)))
+}
