@@ -1,0 +1,39 @@
+import ./patterns { Pattern }
+import ./samples { cast, odd_bell, tube }
+
+// A tube of 30 cm radius and 3 cm wall has a hoop rate of 775,194 at two waves, and eight times
+// that at three. Its links add (drag / density) * (2 * sin(pi / 130) / 0.02)^2.
+test "a plain tube has the tones that can be worked out by hand" {
+  links = drag / density * (100.0 * (tau / 260.0).sin()).powi(2)
+  expect tone(tube(), :hum).hertz().is_near((775_194.0 + links).sqrt() / tau, 0.01)
+  expect tone(tube(), :tierce).hertz().is_near((6_201_550.0 + links).sqrt() / tau, 0.01)
+  expect kilograms(tube()).is_near(311.2, 0.1)
+}
+
+test "a bell of half the size rings an octave higher" {
+  whole = tube()
+  half = Bell {
+    rings: whole.rings.map(ring => Ring {
+      radius: ring.radius / 2,
+      depth: ring.depth / 2,
+      wall: ring.wall / 2,
+    }),
+  }
+
+  for partial in Partial.all {
+    expect (millihertz(half, partial) - 2 * millihertz(whole, partial)).abs() <= 1
+  }
+}
+
+test "each tone changes direction as often as its name says" {
+  for found in of(cast(each(Pattern.all))) {
+    turns = List.filled_by(lip, i => Int(found.sways[i]) * found.sways[i + 1]).count(it => it < 0)
+    expect turns == found.partial.still_rings
+    expect found.sways[0] == 0 and found.sways.any(sway => sway.abs() == full_sway)
+  }
+}
+
+test "any stack of rings has tones, and the hum is the lowest" (rings: List<Ring>) {
+  found = of(odd_bell(rings))
+  expect found[0].partial == :hum and found[0].millihertz > 0
+}
