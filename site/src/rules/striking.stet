@@ -1,0 +1,85 @@
+// A blow wakes each tone by as much as that tone moves the place that's hit.
+import ./bell { RingIndex, lip }
+import ./tones { Tone, full_sway }
+
+pub type Share = Int where 0 <= it <= 2 * full_sway
+
+// A place on the wall, which is `part / whole` of the way from one ring to the next. It's an exact
+// fraction so that a still point can be hit exactly, and not just nearly.
+pub data Spot { ring: RingIndex, part: Share, whole: Share }
+  where ring < lip and part <= whole and whole > 0
+
+pub fn Spot.on_ring(ring: RingIndex) -> Spot {
+  if ring == lip {
+    Spot { ring: lip - 1, part: 1, whole: 1 }
+  } else {
+    Spot { ring, part: 0, whole: 1 }
+  }
+}
+
+// How many rings down from the crown it is.
+pub fn Spot.position(self) -> F64 { F64(@ring) + F64(@part) / F64(@whole) }
+
+// The wall runs straight between two rings, so it's still where their sways cancel.
+spec fn is_still(tone: Tone, spot: Spot) -> Bool {
+  above = tone.sways[spot.ring]
+  below = tone.sways[spot.ring + 1]
+  above * spot.whole == (above - below) * spot.part
+}
+
+// From 0, which is silence, to `full_sway`.
+pub fn loudness(tone: Tone, spot: Spot) -> Int {
+  claim 0 <= result <= full_sway
+  claim (result == 0) == is_still(tone, spot)
+
+  from_above: Int = tone.sways[spot.ring] * (spot.whole - spot.part)
+  from_below: Int = tone.sways[spot.ring + 1] * spot.part
+  (from_above + from_below).abs().ceil_div(spot.whole)
+}
+
+// From the crown down. The crown itself is held, so it's the first for every tone.
+pub fn still_points(tone: Tone) -> List<Spot> {
+  claim every spot in result { loudness(tone, spot) == 0 }
+  claim every ring in 0..lip {
+    if tone.sways[ring] == 0 or tone.sways[ring] * tone.sways[ring + 1] < 0 {
+      any spot in result { spot.ring == ring }
+    }
+  }
+
+  var spots = List<Spot>()
+  for ring in 0..lip {
+    (above, below) = (Int(tone.sways[ring]), Int(tone.sways[ring + 1]))
+    if above == 0 {
+      spots.push(Spot.on_ring(ring))
+    } else if above * below < 0 {
+      spots.push(Spot { ring, part: above.abs(), whole: above.abs() + below.abs() })
+    }
+  }
+
+  spots
+}
+
+// One tone, as it's handed to the synthesizer.
+pub data Voice { millihertz: Int, loudness: Int }
+
+// All that sounds after a blow.
+pub fn voices(tones: [Tone], spot: Spot) -> List<Voice> {
+  claim every voice in result {
+    any tone in tones {
+      voice.millihertz == tone.millihertz and not is_still(tone, spot)
+    }
+  }
+
+  claim every tone in tones {
+    is_still(tone, spot)
+      or result.has(Voice { millihertz: tone.millihertz, loudness: loudness(tone, spot) })
+  }
+
+  var woken = List<Voice>()
+  for tone in tones {
+    voice = Voice { millihertz: tone.millihertz, loudness: loudness(tone, spot) }
+    if voice.loudness > 0 { woken.push(voice) }
+  }
+
+  woken
+}

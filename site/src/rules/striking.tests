@@ -1,0 +1,37 @@
+import ./bell { ring_count }
+import ./patterns { Pattern }
+import ./samples { cast }
+
+// It sways by 300 down to ring 10, and by -100 from ring 11.
+fn stepped_tone() -> Tone {
+  sways = List.filled_by(
+    ring_count,
+    i => tones.Sway(if i == 0 { 0 } else if i <= 10 { 300 } else { -100 }),
+  )
+  Tone { partial: :prime, millihertz: 440_000, sways }
+}
+
+test "a still point lies nearer to the ring that moves less" {
+  expect still_points(stepped_tone()).map(spot => spot.position()) == [0.0, 10.75]
+}
+
+test "loudness follows the sway between two rings" {
+  quarters = List.filled_by(5, part => loudness(stepped_tone(), Spot { ring: 10, part, whole: 4 }))
+  expect quarters == [300, 200, 100, 0, 100]
+  expect loudness(stepped_tone(), Spot.on_ring(lip)) == 100
+}
+
+test "a blow at a still point leaves out that tone, and no other" {
+  all = tones.of(cast(each(Pattern.all)))
+  for tone in all {
+    others = all.filter(other => other != tone).map(other => other.millihertz)
+    expect still_points(tone).size == tone.partial.still_rings + 1
+    for spot in still_points(tone)[1..] {
+      expect voices(all, spot).map(voice => voice.millihertz) == others
+    }
+  }
+}
+
+test "a blow on the crown wakes nothing" {
+  expect voices(tones.of(cast(:church)), Spot.on_ring(0)).is_empty()
+}
