@@ -48,3 +48,19 @@ expect resampled([point(0, 0), point(3, 0), point(3, 1)], 3)
 
 expect smoothed([point(0, 0), point(4, 1), point(0, 2)], 1)
   == [point(0, 0), point(2, 1), point(0, 2)]
+
+// A point on a smooth curve through a line's points, where position 2.5 is between the third and
+// the fourth. It's a Catmull-Rom spline.
+pub fn along(line: [Point], position: F64) -> Point {
+  require line.size >= 2
+
+  i = position.floor().to_int_clamped(0, line.size - 2)
+  (t, from, to) = (position - F64(i), line[i], line[i + 1])
+  chord = to - from
+  leaving = if i == 0 { chord } else { (to - line[i - 1]) / 2.0 }
+  arriving = if line.get(i + 2) is some(next) { (next - from) / 2.0 } else { chord }
+  from + chord * t + ((leaving - chord) * (1.0 - t) - (arriving - chord) * t) * (t * (1.0 - t))
+}
+
+expect along([point(0, 0), point(4, 1), point(0, 2)], 1.0) == point(4, 1)
+expect along([point(0, 0), point(4, 1), point(0, 2)], 0.5) == point(2.5, 0.5)

@@ -1,0 +1,37 @@
+// The canvas that the bell is painted on.
+import browser
+import /site/src/picture/section { stage_height, stage_width }
+import /site/src/picture/solid { Solid }
+
+pub view Bronze(solid: Solid) {
+  var pixels_across = 0
+
+  fn measure(canvas: HTMLCanvasElement) {
+    @pixels_across = (F64(canvas.client_width) * window.device_pixel_ratio).to_int_clamped(1, 1800)
+  }
+
+  task repaint {
+    run while @pixels_across > 0
+    restart on solid, @pixels_across
+
+    canvas = document.element("canvas#bronze")
+    solid.paint(blank_pen(canvas, @pixels_across) else return)
+  }
+
+  <canvas
+    id="bronze"
+    aria-hidden="true"
+    on.mount={ResizeObserver(_ => measure(element)).observe(element)}
+  ></canvas>
+}
+
+// Wipes a canvas, and returns a pen that draws on it in the stage's units.
+fn blank_pen(canvas: HTMLCanvasElement, pixels_across: Int) -> CanvasRenderingContext2D? {
+  scale = F64(pixels_across) / stage_width
+  canvas.width = pixels_across
+  canvas.height = (stage_height * scale).ceil().to_int_clamped()
+  pen = try canvas.get_context("2d")
+  pen.scale(scale, scale)
+  pen.translate(stage_width / 2.0, 0)
+  pen
+}
