@@ -77,12 +77,24 @@ h2 {
   -webkit-user-select: none;
 }
 
-.stage > * {
+.stage > :is(svg, canvas) {
   position: absolute;
   inset: 0;
   width: 100%;
   height: 100%;
 }
+
+.caption {
+  position: absolute;
+  inset: auto 0 0;
+  margin: 0;
+  color: var(--chalk);
+  font: italic 1.1rem/1.2 var(--font-heading);
+  text-align: center;
+  pointer-events: none;
+}
+
+.refusal { color: #ff9c8a }
 
 aside {
   display: grid;

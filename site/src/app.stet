@@ -1,8 +1,9 @@
 import ./bench
 import ./picture/section { Camera, Section }
 import ./picture/solid { Solid }
-import ./rules/patterns { Pattern }
 import ./views/bronze { Bronze }
+import ./views/sheet { Sheet }
+import ./views/welcome { Welcome }
 
 view Page() {
   <div class="foundry dark">
@@ -14,12 +15,16 @@ view Page() {
         <div class="stage">
           if bench.bell is some(bell) {
             <Bronze solid={Solid { wall: Section(bell, Camera.fitting(bell)) }}/>
+          } else {
+            <Sheet/>
           }
         </div>
       </div>
       <aside>
-        for pattern in Pattern.all {
-          <button on.click={bench.cast(pattern.stroke())}>{pattern.label}</button>
+        if bench.bell is none {
+          <Welcome/>
+        } else {
+          <button on.click={bench.clear()}>"Draw another"</button>
         }
       </aside>
     </main>

@@ -1,0 +1,89 @@
+// The sheet that the side of a bell is drawn on.
+import /site/src/bench
+import /site/src/picture/section { svg_points, tilt }
+import /site/src/rules/curve { Point }
+import /site/src/rules/founding { Flaw, sheet_bottom, sheet_radius, sheet_top }
+import /site/src/rules/patterns { Pattern }
+
+const example = Pattern.church.stroke()
+
+table explain(flaw: Flaw) -> Str {
+  :too_short  => "That's too short for a bell. Draw further down."
+  :too_narrow => "That's too narrow for a bell. Swing out from the center line."
+}
+
+pub view Sheet() {
+  var stroke: List<Point> = []
+  var pointer_id: Int? = none
+  var flaw: Flaw? = none
+
+  fn begin(event: PointerEvent) {
+    if event.button != 0 or @pointer_id is not none { return }
+    (@pointer_id, @flaw) = (event.id, none)
+    extend(event)
+  }
+
+  fn extend(event: PointerEvent) {
+    if @pointer_id == event.id {
+      @stroke.push(founding.on_sheet(section.under_pointer(event)))
+    }
+  }
+
+  fn finish(event: PointerEvent) {
+    if @pointer_id != event.id { return }
+    bench.cast(@stroke) catch found { @flaw = found }
+    abandon(event)
+  }
+
+  fn abandon(event: PointerEvent) {
+    if @pointer_id != event.id { return }
+    @pointer_id = none
+    @stroke.clear()
+  }
+
+  <svg
+    id="sheet"
+    viewBox={section.view_box}
+    role="img"
+    aria-label="A sheet to draw the side of a bell on"
+    on.pointerdown={begin(event)}
+    on.pointermove={extend(event)}
+    on.pointerup={finish(event)}
+    on.pointercancel={abandon(event)}
+  >
+    <rect
+      x={-sheet_radius}
+      y={sheet_top}
+      width={2.0 * sheet_radius}
+      height={sheet_bottom - sheet_top}
+      rx="14"
+    />
+    <line class="axis" y1={sheet_top - 20.0} y2={sheet_bottom}/>
+    if @pointer_id is none {
+      <g class="example"><Sweep stroke={example}/></g>
+    } else if @stroke.size >= 2 {
+      <g class="drawn"><Sweep stroke={@stroke}/></g>
+    }
+  </svg>
+  if @flaw is some(flaw) {
+    <p class="caption refusal" role="alert">{explain(flaw)}</p>
+  } else if @pointer_id is none {
+    <p class="caption">"Draw one side of a bell here, from its crown to its lip."</p>
+  } else {
+    <p class="caption">"Let go to cast it."</p>
+  }
+}
+
+// A stroke, with a hint of the rings that it will be spun into.
+view Sweep(stroke: List<Point>) {
+  for i, place in curve.resampled(stroke, 24) key i {
+    <ellipse
+      cy={place.y}
+      rx={place.x.abs()}
+      ry={place.x.abs() * tilt}
+      style.animation-delay="{i * 100}ms"
+    />
+  }
+  <polyline class="mirror" pathLength="1" points={svg_points(section.mirrored(stroke))}/>
+  <polyline class="ink" pathLength="1" points={svg_points(stroke)}/>
+}
