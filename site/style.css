@@ -10,6 +10,7 @@
   --faded: #b5a590;
   --brass: #eeb862;
   --ember: #ff8646;
+  --still: #d9c8ff;
 }
 
 body {
@@ -50,6 +51,7 @@ h1 {
 h1 em { color: var(--brass) }
 
 h2 {
+  font-family: var(--font-heading);
   margin: 0;
   font-size: 1.35rem;
   font-weight: 400;

@@ -1,31 +1,31 @@
 import ./bench
-import ./picture/section { Camera, Section }
-import ./picture/solid { Solid }
-import ./views/bronze { Bronze }
+import ./sound/speaker { BrowserSpeaker, Speaker }
+import ./views/panel { Panel }
 import ./views/sheet { Sheet }
+import ./views/stage { Stage }
 import ./views/welcome { Welcome }
 
+with Speaker = BrowserSpeaker {}
+
 view Page() {
-  <div class="foundry dark">
+  // A finger only counts as permission to make sound once it lifts.
+  <div class="foundry dark" on.pointerup={speaker.wake()}>
     <header>
       <h1>"Draw a Bell, " <em>"Ring It"</em></h1>
     </header>
     <main>
       <div class="floor">
         <div class="stage">
-          if bench.bell is some(bell) {
-            <Bronze solid={Solid { wall: Section(bell, Camera.fitting(bell)) }}/>
-          } else {
-            <Sheet/>
-          }
+          if bench.bell is some(bell) { <Stage bell={bell}/> } else { <Sheet/> }
         </div>
       </div>
       <aside>
-        if bench.bell is none {
-          <Welcome/>
-        } else {
-          <button on.click={bench.clear()}>"Draw another"</button>
+        if speaker.is_unavailable {
+          <p class="refusal" role="alert">
+            "This browser won't play the bells. Their sound needs Web Audio, over https."
+          </p>
         }
+        if bench.bell is some(bell) { <Panel bell={bell}/> } else { <Welcome/> }
       </aside>
     </main>
   </div>

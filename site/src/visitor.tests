@@ -1,5 +1,7 @@
 // The things that a visitor does, for the page tests to share.
 import test_tabs { BrowserTab, css, open_tab, wait }
+import ./sound/speaker { Speaker }
+import ./sound/synth { Sound }
 
 // Few frames make the animations quick to sit through.
 pub fn arrive() -> BrowserTab {
@@ -23,3 +25,28 @@ pub fn draw(tab: BrowserTab, corners: [(F64, F64)]) {
 }
 
 pub fn caption(tab: BrowserTab) -> Text { tab.texts(css(".caption")).join(" ") }
+
+pub fn cast(tab: BrowserTab, pattern: Str = "Church bell") {
+  tab.click(pattern)
+  wait(4s)
+}
+
+pub fn press_bell(tab: BrowserTab, x: F64, y: F64) {
+  tab.point_at(css("#bell"), x, y)
+  tab.pointer_down()
+  tab.pointer_up()
+}
+
+pub data Ear {}
+
+pub Ear is Speaker {
+  fn play(self, _sound: Sound) {}
+}
+
+// The pitches of each bell that has rung, written as the page lists them.
+pub fn heard() -> List<List<Text>> {
+  Speaker.play.calls.filter_map(call => {
+    :ring(_, voices) = call.args.sound else return none
+    voices.map(voice => "{(F64(voice.millihertz) / 1000.0).to_fixed(1)} Hz")
+  })
+}

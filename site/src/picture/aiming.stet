@@ -1,0 +1,36 @@
+// Finds the place on the bell that's under the pointer.
+import /site/src/rules/bell { lip }
+import /site/src/rules/curve { Point, point }
+import /site/src/rules/striking { Spot }
+import ./section { Section, tilt }
+
+const spots_per_ring = 8
+const mallet_reach = 36.0
+
+// Where a spot's ring passes closest to `x`, on the front of the bell.
+pub fn on_front(wall: Section, spot: Spot, x: F64) -> Point {
+  edge = curve.along(wall.outer, spot.position())
+  radius = edge.x.abs()
+  across = x.clamp(-radius, radius)
+  point(across, edge.y + tilt * (radius * radius - across * across).sqrt())
+}
+
+// It's none if the pointer is well clear of the bell.
+pub fn spot_under(wall: Section, pointer: Point) -> Spot? {
+  spots = List.filled_by(lip * spots_per_ring, i => Spot {
+    ring: i / spots_per_ring,
+    part: i % spots_per_ring,
+    whole: spots_per_ring,
+  })
+
+  nearest(wall, spots + [Spot.on_ring(lip)], pointer, mallet_reach)
+}
+
+fn nearest(wall: Section, spots: [Spot], pointer: Point, reach: F64) -> Spot? {
+  best = try spots.min_by(spot => distance(wall, spot, pointer))
+  if distance(wall, best, pointer) <= reach { best } else { none }
+}
+
+fn distance(wall: Section, spot: Spot, pointer: Point) -> F64 {
+  (on_front(wall, spot, pointer.x) - pointer).length()
+}

@@ -1,0 +1,15 @@
+import /site/src/rules/samples { tube }
+import ./section { Camera }
+
+// Its radius is 150, and its rings are 10 apart from y = 100.
+fn tube_wall() -> Section { Section(tube(), Camera { crown_y: 100.0 }) }
+
+test "a ring is lower on the screen in the middle than at the edge" {
+  expect spot_under(tube_wall(), point(-150.0, 205.0))?.position() == 10.5
+  expect spot_under(tube_wall(), point(0.0, 230.5))?.position() == 10.5
+}
+
+test "the mallet reaches a little past the bell" {
+  expect spot_under(tube_wall(), point(170.0, 440.0))?.position() == 32.0
+  expect spot_under(tube_wall(), point(190.0, 200.0)) is none
+}

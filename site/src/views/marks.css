@@ -1,0 +1,62 @@
+.hanger { fill: #9a6a2b }
+
+.hanger circle {
+  fill: none;
+  stroke: #9a6a2b;
+  stroke-width: 7;
+}
+
+.glint {
+  fill: none;
+  stroke: #f2d07e;
+  stroke-width: 2.5;
+  stroke-linecap: round;
+}
+
+.rope,
+.twist {
+  stroke: #75603f;
+  stroke-width: 7;
+}
+
+.twist {
+  stroke: #3b2f1f;
+  stroke-dasharray: 2 6;
+}
+
+.aim {
+  fill: none;
+  stroke: #fff9;
+  stroke-width: 1.5;
+}
+
+.mallet {
+  fill: #f6ecd9;
+  filter: drop-shadow(2px 4px 3px #000a);
+}
+
+.mallet line {
+  stroke: #a9774a;
+  stroke-width: 6;
+  stroke-linecap: round;
+}
+
+.shock {
+  fill: none;
+  stroke: #fff;
+  opacity: 0;
+}
+
+@media (prefers-reduced-motion: no-preference) {
+  .swung { animation: rebound 0.3s ease-out }
+  .swung .shock { animation: spread 0.5s ease-out }
+}
+
+@keyframes rebound {
+  35% { translate: -9px -7px }
+}
+
+@keyframes spread {
+  from { opacity: 0.9 }
+  to { scale: 4.5 }
+}

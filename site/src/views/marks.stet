@@ -1,0 +1,36 @@
+// What's drawn over the painted bell.
+import /site/src/bench
+import /site/src/picture/aiming
+import /site/src/picture/section { Section, tilt }
+import /site/src/rules/curve { Point }
+import /site/src/rules/striking { Spot }
+
+pub view Hanger(crown: Point) {
+  <g class="hanger" transform="translate(0 {crown.y})">
+    <line class="rope" y1={8.0 - crown.y} y2={-2.4 * crown.x}/>
+    <line class="twist" y1={8.0 - crown.y} y2={-2.4 * crown.x}/>
+    <g transform="scale({crown.x / 16.0})">
+      <circle cy="-25" r="14"/>
+      <path d="M-21 1 A21 4.5 0 0 0 21 1 Q19 -11 0 -12 Q-19 -11 -21 1"/>
+      <path class="glint" d="M-13 -1 Q-12 -7 -5 -8 M-14 -26 A14 14 0 0 1 -5 -38"/>
+    </g>
+  </g>
+}
+
+pub view Mallet(wall: Section, spot: Spot, x: F64) {
+  live head = aiming.on_front(wall, spot, x)
+
+  <path class="aim" d={front_arc(wall, spot)}/>
+  <g transform="translate({@head.x} {@head.y})">
+    <g class="mallet" class.swung={bench.last_blow == spot} key={bench.times_rung}>
+      <circle class="shock" r="12"/>
+      <line x2="-62" y2="52"/>
+      <circle r="12"/>
+    </g>
+  </g>
+}
+
+fn front_arc(wall: Section, spot: Spot) -> Text {
+  edge = curve.along(wall.outer, spot.position())
+  "M{-edge.x} {edge.y} A{edge.x} {edge.x * tilt} 0 0 0 {edge.x} {edge.y}"
+}

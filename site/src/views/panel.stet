@@ -1,0 +1,25 @@
+// What's beside a cast bell.
+import icons { Icon }
+import /site/src/bench
+import /site/src/rules/bell { Bell }
+import /site/src/rules/pitch
+import /site/src/rules/tones
+import ./tone_list { ToneList }
+
+pub view Panel(bell: Bell) {
+  <hgroup>
+    <h2>"A bell in {pitch.of(tones.millihertz(bell, :hum)).note()}"</h2>
+    <p id="measurements">{measurements(bell)}</p>
+  </hgroup>
+  <ToneList/>
+  <div class="actions">
+    <button on.click={bench.put(none)}><Icon name={icons.pencil}/>"Draw another"</button>
+  </div>
+}
+
+fn measurements(bell: Bell) -> Text {
+  weight = tones.kilograms(bell)
+  "{centimeters(2 * bell.widest_radius())} wide · {centimeters(bell.height())} tall · {weight.to_fixed(if weight < 10.0 { 1 } else { 0 })} kg"
+}
+
+fn centimeters(microns: Int) -> Text { "{(F64(microns) / 1e4).to_fixed(0)} cm" }

@@ -1,0 +1,5 @@
+svg {
+  overflow: visible;
+  cursor: crosshair;
+  touch-action: none;
+}

@@ -1,0 +1,42 @@
+// The bell's tones, from low to high.
+import /site/src/bench
+import /site/src/rules/pitch
+import /site/src/rules/striking
+import /site/src/rules/tones { Tone, full_sway }
+
+pub view ToneList() {
+  <div>
+    <div class="legend" aria-hidden="true">
+      <span>"Tone"</span>
+      <span class="hertz">"Pitch"</span>
+      <span class="nearest">"Nearest note"</span>
+      <span class="last">"Last blow"</span>
+    </div>
+    <ol aria-label="Tones, from low to high">
+      for tone in bench.chord { <li><ToneRow tone={tone}/></li> }
+    </ol>
+  </div>
+}
+
+view ToneRow(tone: Tone) {
+  live nearest = pitch.of(tone.millihertz)
+
+  <div id="tone-{tone.partial.name}" class="tone" class.in-tune={@nearest.is_in_tune()}>
+    <span class="name">{tone.partial.label}</span>
+    <span class="hertz">"{tone.hertz().to_fixed(1)} Hz"</span>
+    <span class="note">{@nearest.note()}</span>
+    <span class="gauge"><i style.left="{50 + @nearest.cents}%"></i></span>
+    <span class="cents">{pitch.signed(F64(@nearest.cents))}</span>
+    if bench.last_blow is some(spot) { <Level loudness={striking.loudness(tone, spot)}/> }
+  </div>
+}
+
+// Only true silence is called silent, so a faint tone is rounded up to 1%.
+view Level(loudness: Int) {
+  live percent = (100 * loudness).ceil_div(full_sway)
+
+  <span class="level" class.silent={loudness == 0}>
+    <i style.width="{@percent}%" key={bench.times_rung}></i>
+    if loudness == 0 { "silent" } else { "{@percent}%" }
+  </span>
+}
