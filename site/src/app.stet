@@ -1,5 +1,6 @@
 import ./bench
 import ./sound/speaker { BrowserSpeaker, Speaker }
+import ./views/casting { Casting }
 import ./views/panel { Panel }
 import ./views/sheet { Sheet }
 import ./views/stage { Stage }
@@ -16,7 +17,11 @@ view Page() {
     <main>
       <div class="floor">
         <div class="stage">
-          if bench.bell is some(bell) { <Stage bell={bell}/> } else { <Sheet/> }
+          match (bench.bell, bench.casting_at) {
+            (none, _) => <Sheet/>
+            (some(bell), some(crown_y)) => <Casting bell={bell} crown_y={crown_y}/>
+            (some(bell), none) => <Stage bell={bell}/>
+          }
         </div>
       </div>
       <aside>
@@ -25,7 +30,11 @@ view Page() {
             "This browser won't play the bells. Their sound needs Web Audio, over https."
           </p>
         }
-        if bench.bell is some(bell) { <Panel bell={bell}/> } else { <Welcome/> }
+        if bench.bell is some(bell) and bench.casting_at is none {
+          <Panel bell={bell}/>
+        } else {
+          <Welcome/>
+        }
       </aside>
     </main>
   </div>

@@ -1,13 +1,12 @@
-import test_tabs { css, open_tab, wait }
+import test_tabs
+import ./visitor { arrive, cast, paint_at }
 
 with test_tabs
 
 test "a pattern is painted in bronze" {
-  tab = open_tab("/")
-  tab.click("Church bell")
-  wait(1s)
-  box = tab.bounding_box(css("canvas"))
-  middle = tab.color_at(css("canvas"), box.width / 2.0, box.height / 2.0)
-  expect middle.a == 255 and middle.r > middle.g > middle.b
-  expect tab.color_at(css("canvas"), 5.0, box.height / 2.0).a == 0
+  tab = arrive()
+  cast(tab)
+  middle = paint_at(tab, 0.0, 300.0)
+  expect middle.a == 255 and middle.r > middle.g > 2 * middle.b
+  expect paint_at(tab, -390.0, 300.0).a == 0
 }

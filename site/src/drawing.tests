@@ -1,5 +1,5 @@
-import test_tabs { css }
-import ./visitor { arrive, caption, draw, start_drawing }
+import test_tabs { becomes_true, css, wait }
+import ./visitor { arrive, caption, draw, paint_at, start_drawing }
 
 with test_tabs
 
@@ -38,4 +38,27 @@ test "a second finger neither adds to a stroke nor ends it" {
   tab.finger_move(css("#sheet"), -250.0, 500.0, finger: 2)
   tab.finger_up(finger: 2)
   expect tab.attribute(css(".drawn .ink"), "points") == before
+}
+
+test "the mold is spun, filled and cracked away, and leaves a bell of the stroke's shape" {
+  tab = arrive()
+  tab.set_frame_rate(10)
+  start_drawing(tab, [(16.0, 100.0), (216.0, 420.0)])
+  tab.pointer_up()
+  expect caption(tab) == "Spinning the mold…"
+  for next in ["Pouring the bronze…", "Cracking the mold away…"] {
+    expect becomes_true(2s, () => caption(tab) == next)
+  }
+
+  expect becomes_true(2s, () => tab.is_visible("A bell in A3"))
+  wait(300ms)
+  expect paint_at(tab, -180.0, 460.0).a == 255 and paint_at(tab, 180.0, 460.0).a == 255
+  expect paint_at(tab, -180.0, 300.0).a == 0 and paint_at(tab, 180.0, 300.0).a == 0
+}
+
+test "someone who asks for less motion gets their bell at once" {
+  tab = arrive()
+  tab.set_reduced_motion(true)
+  tab.click("Church bell")
+  expect tab.is_visible("A bell in A3")
 }

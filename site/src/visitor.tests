@@ -50,3 +50,9 @@ pub fn heard() -> List<List<Text>> {
     voices.map(voice => "{(F64(voice.millihertz) / 1000.0).to_fixed(1)} Hz")
   })
 }
+
+// The color of the bell's canvas at a point on the stage.
+pub fn paint_at(tab: BrowserTab, x: F64, y: F64) -> test_tabs.TestColor {
+  scale = tab.bounding_box(css("canvas")).width / 800.0
+  tab.color_at(css("canvas"), (x + 400.0) * scale, y * scale)
+}

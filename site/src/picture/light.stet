@@ -14,15 +14,25 @@ fn exposed(light: F64) -> Int { (255.0 * (1.0 - (-light).exp())).to_int_clamped(
 pub data Material { body: Color, polish: F64, glow: Color = rgb(0.0, 0.0, 0.0) }
 
 pub const bronze = Material { body: rgb(0.74, 0.43, 0.16), polish: 1.0 }
-pub const shaded_bronze = Material { body: rgb(0.22, 0.13, 0.06), polish: 0.4 }
+pub const clay = Material { body: rgb(0.85, 0.6, 0.46), polish: 0.06 }
+
+// `heat` goes from 0, which is cold, to 1.
+pub fn hot_bronze(heat: F64) -> Material {
+  Material { ..bronze, glow: rgb(3.0 * heat, 0.75 * heat * heat, 0.08 * heat * heat) }
+}
+
+pub fn Material.in_shadow(self) -> Material {
+  Material { ..self, body: @body * 0.3, polish: @polish * 0.4 }
+}
+
+pub fn Material.where_cut(self) -> Color { @body * 2.6 + rgb(0.1, 0.25, 0.3) }
 
 // `profile` points out of the surface where it crosses the picture on the right. `across` is how
-// far round the ring the place is, from -1 at the left to 1, and `toward` is 1 in front and -1
-// behind.
-pub fn Material.shade(self, profile: Point, across: F64, toward: F64) -> Color {
+// far round the ring the place is, from -1 at the left to 1.
+pub fn Material.shade(self, profile: Point, across: F64) -> Color {
   right = profile.x * across
   up = -profile.y
-  front = profile.x * toward * (1.0 - across * across).sqrt()
+  front = profile.x.abs() * (1.0 - across * across).sqrt()
 
   // A tall window is on the left, a smaller one on the right, and the furnace is low down beside
   // it.

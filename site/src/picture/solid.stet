@@ -10,18 +10,50 @@ import ./section { Section, tilt }
 const slices_per_ring = 5
 const gradient_stops = 22
 
+// The angle by which the front overlaps the back.
+const seam = 0.05
+
 // The slices that have a raised wire round them, which is only for show.
 const wires = [42, 46, 128, 132, 150]
 
-pub data Solid { wall: Section, material: Material = light.bronze }
+// `swept` is the angle that the bell goes round to. Short of a full turn, its inside shows.
+pub data Solid { wall: Section, material: Material = light.bronze, swept: F64 = tau }
 
-// One level of a face. `facing` points out of the bronze.
-data Slice { place: Point, facing: Point }
+// One level of a face, `position` rings below the crown. `facing` points away from the axis.
+data Slice { position: F64, place: Point, facing: Point }
 
 pub fn Solid.paint(self, pen: CanvasRenderingContext2D) {
-  outside = with_wires(slices(@wall.outer))
-  @paint_bands(pen, outside, 0.0, pi)
-  @paint_bands(pen, outside, pi, tau)
+  (outside, inside) = (with_wires(slices(@wall.outer)), slices(@wall.inner))
+  colors = outside.map(slice => gradient(pen, slice.place.x, slice.facing, @material))
+  @paint_bands(pen, outside, colors, 0.0, min(@swept, pi))
+  if @swept < tau {
+    @paint_hollow(pen, inside)
+    @paint_cut(pen, outside + inside.reversed(), 0.0)
+  }
+
+  if @swept > pi { @paint_bands(pen, outside, colors, pi - seam, @swept) }
+
+  // The sweep's leading edge only faces the viewer while it's on the left.
+  if @swept.cos() < 0.0 { @paint_cut(pen, outside + inside.reversed(), @swept) }
+}
+
+fn Solid.paint_hollow(self, pen: CanvasRenderingContext2D, inside: [Slice]) {
+  colors =
+    inside.map(slice => gradient(pen, slice.place.x, slice.facing * -1.0, @material.in_shadow()))
+  pen.save()
+  trace_outline(
+    pen,
+    inside.map(slice => @turned(slice, 0.0)) + inside.reversed().map(slice => @turned(slice, pi)),
+  )
+  pen.clip()
+  @paint_bands(pen, inside, colors, 0.0, min(@swept, pi))
+  pen.restore()
+}
+
+fn Solid.paint_cut(self, pen: CanvasRenderingContext2D, edge: [Slice], angle: F64) {
+  pen.fill_style = (@material.where_cut() * (0.4 + 0.6 * angle.cos().abs())).css()
+  trace_outline(pen, edge.map(slice => @turned(slice, angle)))
+  pen.fill()
 }
 
 fn slices(face: [Point]) -> List<Slice> {
@@ -29,7 +61,7 @@ fn slices(face: [Point]) -> List<Slice> {
     position = F64(i) / F64(slices_per_ring)
     (above, below) = (max(position - 0.5, 0.0), min(position + 0.5, F64(lip)))
     downward = (curve.along(face, below) - curve.along(face, above)).normalize_or_zero()
-    Slice { place: curve.along(face, position), facing: point(downward.y, -downward.x) }
+    Slice { position, place: curve.along(face, position), facing: point(downward.y, -downward.x) }
   })
 }
 
@@ -45,35 +77,39 @@ fn with_wires(take face: List<Slice>) -> List<Slice> {
 
 // The view is from above, so painting upward lets each band hide what it should. A band reaches
 // under the next one, which leaves no seam between them.
-fn Solid.paint_bands(self, pen: CanvasRenderingContext2D, face: [Slice], from: F64, to: F64) {
+fn Solid.paint_bands(
+  self,
+  pen: CanvasRenderingContext2D,
+  face: [Slice],
+  colors: [CanvasGradient],
+  from: F64,
+  to: F64,
+) {
   steps = ((to - from) * 9.0).ceil().to_int_clamped(1, 60)
   angles = List.filled_by(steps + 1, i => curve.mix(from, to, F64(i) / F64(steps)))
-  arcs = face.map(slice => angles.map(angle => turned(slice, angle)))
+  arcs = face.map(slice => angles.map(angle => @turned(slice, angle)))
   for i in reverse 0..face.size - 1 {
-    pen.fill_style = gradient(pen, face[i], @material, if from < pi { -1.0 } else { 1.0 })
+    pen.fill_style = colors[i]
     trace_outline(pen, arcs[i + 1] + arcs[max(i - 1, 0)].reversed())
     pen.fill()
   }
 }
 
-fn turned(slice: Slice, angle: F64) -> Point {
-  point(slice.place.x * angle.cos(), slice.place.y - tilt * slice.place.x * angle.sin())
+fn Solid.turned(self, slice: Slice, angle: F64) -> Point {
+  radius = slice.place.x
+  point(radius * angle.cos(), slice.place.y - tilt * radius * angle.sin())
 }
 
 fn gradient(
   pen: CanvasRenderingContext2D,
-  slice: Slice,
+  radius: F64,
+  facing: Point,
   material: Material,
-  toward: F64,
 ) -> CanvasGradient {
-  radius = max(slice.place.x, 1.0)
   colors = pen.create_linear_gradient(-radius, 0, radius, 0)
   for stop in 0..=gradient_stops {
     fraction = F64(stop) / F64(gradient_stops)
-    colors.add_color_stop(
-      fraction,
-      material.shade(slice.facing, 2.0 * fraction - 1.0, toward).css(),
-    )
+    colors.add_color_stop(fraction, material.shade(facing, 2.0 * fraction - 1.0).css())
   }
 
   colors

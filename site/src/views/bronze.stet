@@ -1,9 +1,10 @@
 // The canvas that the bell is painted on.
 import browser
+import /site/src/picture/mold { Mold }
 import /site/src/picture/section { stage_height, stage_width }
 import /site/src/picture/solid { Solid }
 
-pub view Bronze(solid: Solid) {
+pub view Bronze(solid: Solid, mold: Mold? = none) {
   var pixels_across = 0
 
   fn measure(canvas: HTMLCanvasElement) {
@@ -12,10 +13,10 @@ pub view Bronze(solid: Solid) {
 
   task repaint {
     run while @pixels_across > 0
-    restart on solid, @pixels_across
+    restart on solid, mold, @pixels_across
 
-    canvas = document.element("canvas#bronze")
-    solid.paint(blank_pen(canvas, @pixels_across) else return)
+    pen = blank_pen(document.element("canvas#bronze"), @pixels_across) else return
+    if mold is some(breaking) { breaking.paint(pen, solid) } else { solid.paint(pen) }
   }
 
   <canvas

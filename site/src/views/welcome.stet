@@ -15,7 +15,7 @@ pub view Welcome() {
   <div class="patterns">
     for pattern in Pattern.all {
       side = pattern.stroke()
-      <button on.click={bench.cast(side)}>
+      <button disabled={bench.bell is not none} on.click={bench.cast(side)}>
         <svg viewBox="-250 70 500 470" aria-hidden="true">
           <polygon points={section.svg_points(side + section.mirrored(side).reversed())}/>
         </svg>
