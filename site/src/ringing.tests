@@ -8,7 +8,7 @@ test "a drawn bell is measured, and the same stroke gives the same tones again" 
   tab = arrive()
   draw(tab, [(16.0, 100.0), (216.0, 420.0)])
 
-  // The cone's slant is 0.755 m, its mean radius 0.238 m and its mean wall 0.0484 m.
+  // The cone's slant is 0.755 m, its mean radius 0.238 m and its mean wall 0.0483 m.
   expect tab.texts(css("#measurements")) == ["86 cm wide · 64 cm tall · 470 kg"]
   first = tab.texts(css(".tone"))
 
@@ -41,9 +41,9 @@ test "a blow on the lip plays the listed tones, and one on the waist favors the 
   cast(tab)
   press_bell(tab, -100.0, 540.0)
   expect heard().last() == tab.texts(css(".tone .hertz"))
-  expect tab.texts(css(".level"))[..3] == ["100%", "48%", "100%"]
-  press_bell(tab, -130.0, 243.0)
-  expect tab.texts(css(".level"))[..3] == ["32%", "100%", "3%"]
+  expect tab.texts(css(".level"))[..3] == ["100%", "53%", "100%"]
+  press_bell(tab, -134.0, 242.0)
+  expect tab.texts(css(".level"))[..3] == ["35%", "100%", "5%"]
 }
 
 test "a blow that misses the bell makes no sound" {

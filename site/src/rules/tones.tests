@@ -1,4 +1,5 @@
 import ./patterns { Pattern }
+import ./pitch
 import ./samples { cast, odd_bell, tube }
 
 // A tube of 30 cm radius and 3 cm wall has a hoop rate of 775,194 at two waves, and eight times
@@ -36,4 +37,15 @@ test "each tone changes direction as often as its name says" {
 test "any stack of rings has tones, and the hum is the lowest" (rings: List<Ring>) {
   found = of(odd_bell(rings))
   expect found[0].partial == :hum and found[0].millihertz > 0
+}
+
+test "the church bell is a little sharp of A minor" {
+  (partial, note) = each(
+    (Partial.hum, "A3"),
+    (Partial.prime, "A4"),
+    (Partial.tierce, "C5"),
+    (Partial.nominal, "A5"),
+  )
+  nearest = pitch.of(millihertz(cast(:church), partial))
+  expect nearest.note() == note and nearest.cents > 5
 }

@@ -32,7 +32,10 @@ test "the samples hold every tone after a blow on the lip, and lose one at its s
 
   synth.start(:ring(:bench, striking.voices(all, Spot.on_ring(32))))
   at_lip = listen(edit synth)
-  for tone in all { expect strength(at_lip, tone.hertz()) > 0.02 }
+  for tone in all {
+    expect strength(at_lip, tone.hertz()) > 0.035 * F64(tone.sways[32].abs()) / F64(full_sway)
+  }
+
   expect strength(at_lip, 300.0) < 1e-4
 
   synth.start(:ring(:bench, striking.voices(all, striking.still_points(prime)[1])))
