@@ -1,4 +1,5 @@
 import test_tabs { css }
+import ./rules/tones { Partial }
 import ./sound/speaker { Speaker }
 import ./visitor { Ear, arrive, cast, draw, heard, press_bell }
 
@@ -52,4 +53,42 @@ test "a blow that misses the bell makes no sound" {
   before = Speaker.play.calls.size
   press_bell(tab, -300.0, 150.0)
   expect Speaker.play.calls.size == before
+}
+
+test "choosing a tone plays it alone and marks its still points, until it's chosen again" {
+  tab = arrive()
+  cast(tab)
+  tab.click(css("#tone-undeciem"))
+  expect heard().last() == tab.texts(css("#tone-undeciem .hertz"))
+  expect tab.count(css(".still")) == 3
+  tab.click(css("#tone-undeciem"))
+  expect tab.count(css(".still")) == 0
+}
+
+test "a blow on the marked still point silences that tone alone, and one beside it doesn't" {
+  tab = arrive()
+  cast(tab)
+  tab.click(css("#tone-prime"))
+
+  // The prime is still at 59% of the way from ring 24 to 25, at (171, 391) and (176, 406).
+  expect tab.attribute(css(".still + .still path:first-child"), "d") is some(path)
+    and path.starts_with("M-174.")
+  press_bell(tab, -174.0, 403.0)
+  expect tab.texts(css(".tone:has(.silent) .name")) == ["Prime"]
+  expect heard().last() == tab.texts(css(".tone:not(#tone-prime) .hertz"))
+
+  press_bell(tab, -183.0, 420.0)
+  expect tab.texts(css("#tone-prime .level")) == ["17%"]
+}
+
+test "the still point button silences each tone" {
+  tab = arrive()
+  cast(tab, pattern: "Lily")
+  for partial in Partial.all {
+    tab.click(css("#tone-{partial.name}"))
+    tab.click("Strike its still point")
+    expect tab.texts(css("#tone-{partial.name} .level")) == ["silent"]
+    own_pitch = tab.texts(css("#tone-{partial.name} .hertz"))[0]
+    expect heard().last() is some(pitches) and not pitches.has(own_pitch)
+  }
 }

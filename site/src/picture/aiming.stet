@@ -6,6 +6,7 @@ import ./section { Section, tilt }
 
 const spots_per_ring = 8
 const mallet_reach = 36.0
+const snapping_reach = 9.0
 
 // Where a spot's ring passes closest to `x`, on the front of the bell.
 pub fn on_front(wall: Section, spot: Spot, x: F64) -> Point {
@@ -15,8 +16,10 @@ pub fn on_front(wall: Section, spot: Spot, x: F64) -> Point {
   point(across, edge.y + tilt * (radius * radius - across * across).sqrt())
 }
 
-// It's none if the pointer is well clear of the bell.
-pub fn spot_under(wall: Section, pointer: Point) -> Spot? {
+// It's none if the pointer is well clear of the bell. No hand could hit a still point exactly, so
+// the mallet is drawn onto any that's close.
+pub fn spot_under(wall: Section, pointer: Point, still_points: [Spot] = []) -> Spot? {
+  if nearest(wall, still_points, pointer, snapping_reach) is some(still) { return still }
   spots = List.filled_by(lip * spots_per_ring, i => Spot {
     ring: i / spots_per_ring,
     part: i % spots_per_ring,

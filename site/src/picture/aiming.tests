@@ -13,3 +13,9 @@ test "the mallet reaches a little past the bell" {
   expect spot_under(tube_wall(), point(170.0, 440.0))?.position() == 32.0
   expect spot_under(tube_wall(), point(190.0, 200.0)) is none
 }
+
+test "a still point draws the mallet only when it's close" {
+  still = Spot { ring: 10, part: 1, whole: 3 }
+  expect spot_under(tube_wall(), point(-150.0, 210.0), still_points: [still]) == still
+  expect spot_under(tube_wall(), point(-150.0, 215.0), still_points: [still])?.position() == 11.5
+}

@@ -5,6 +5,7 @@ import math { pi, tau }
 import /site/src/rules/bell { lip }
 import /site/src/rules/curve { Point, point }
 import ./light { Material }
+import ./ripples { Ripple }
 import ./section { Section, tilt }
 
 const slices_per_ring = 5
@@ -17,7 +18,12 @@ const seam = 0.05
 const wires = [42, 46, 128, 132, 150]
 
 // `swept` is the angle that the bell goes round to. Short of a full turn, its inside shows.
-pub data Solid { wall: Section, material: Material = light.bronze, swept: F64 = tau }
+pub data Solid {
+  wall: Section,
+  material: Material = light.bronze,
+  swept: F64 = tau,
+  ripples: List<Ripple> = [],
+}
 
 // One level of a face, `position` rings below the crown. `facing` points away from the axis.
 data Slice { position: F64, place: Point, facing: Point }
@@ -96,7 +102,11 @@ fn Solid.paint_bands(
 }
 
 fn Solid.turned(self, slice: Slice, angle: F64) -> Point {
-  radius = slice.place.x
+  var radius = slice.place.x
+  for ripple in @ripples {
+    radius += ripple.swing_at(slice.position) * (F64(ripple.waves) * angle).cos()
+  }
+
   point(radius * angle.cos(), slice.place.y - tilt * radius * angle.sin())
 }
 

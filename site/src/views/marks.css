@@ -24,6 +24,31 @@
   stroke-dasharray: 2 6;
 }
 
+.halo {
+  fill: var(--still);
+  fill-opacity: 0.22;
+}
+
+text {
+  font: italic var(--label-size, 19px) var(--font-heading);
+  paint-order: stroke;
+  stroke: var(--soot);
+  stroke-width: 4;
+  stroke-linejoin: round;
+}
+
+.still {
+  fill: var(--still);
+  text-anchor: end;
+}
+
+.still path {
+  fill: none;
+  stroke: var(--still);
+  stroke-width: 2.5;
+  stroke-dasharray: 6 5;
+}
+
 .aim {
   fill: none;
   stroke: #fff9;

@@ -1,9 +1,13 @@
 // What's drawn over the painted bell.
 import /site/src/bench
 import /site/src/picture/aiming
-import /site/src/picture/section { Section, tilt }
+import /site/src/picture/section { Section, svg_points, tilt }
+import /site/src/rules/bell { ring_count }
 import /site/src/rules/curve { Point }
 import /site/src/rules/striking { Spot }
+import /site/src/rules/tones { Tone, full_sway }
+
+const widest_halo = 34.0
 
 pub view Hanger(crown: Point) {
   <g class="hanger" transform="translate(0 {crown.y})">
@@ -28,6 +32,24 @@ pub view Mallet(wall: Section, spot: Spot, x: F64) {
       <circle r="12"/>
     </g>
   </g>
+}
+
+// A halo on the left that's as wide as the tone moves the wall, and a line round each still point.
+pub view Motion(wall: Section, tone: Tone) {
+  live halo = List.filled_by(ring_count, i => {
+    wall.outer[i]
+      - section.inward(wall.outer, i) * (widest_halo * F64(tone.sways[i].abs()) / F64(full_sway))
+  })
+
+  <polygon class="halo" points={svg_points(section.mirrored(wall.outer + @halo.reversed()))}/>
+  for i, spot in bench.still_points key i {
+    edge = curve.along(wall.outer, spot.position())
+    <g class="still">
+      <path d={front_arc(wall, spot)}/>
+      <path d="M{-edge.x} {edge.y} l-52 -22"/>
+      <text x={-edge.x - 58.0} y={edge.y - 20.0}>"still point"</text>
+    </g>
+  }
 }
 
 fn front_arc(wall: Section, spot: Spot) -> Text {

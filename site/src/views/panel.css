@@ -10,9 +10,19 @@ hgroup {
   justify-content: space-between;
 }
 
-hgroup p {
+hgroup p,
+.tools p {
   color: var(--faded);
   font-size: 0.8rem;
 }
 
 .actions button { flex: auto }
+
+.tools {
+  display: flex;
+  flex-wrap: wrap;
+  align-items: center;
+  justify-content: space-between;
+  gap: 0.4rem;
+  min-height: 2.5rem;
+}

@@ -12,6 +12,15 @@ pub view Panel(bell: Bell) {
     <p id="measurements">{measurements(bell)}</p>
   </hgroup>
   <ToneList/>
+  <div class="tools">
+    if bench.chosen is none {
+      <p>
+        "Choose a tone to hear it alone, and to see where to tune it. A cent (¢) is a hundredth of a semitone."
+      </p>
+    } else {
+      <button class="small" on.click={bench.strike_still_point()}>"Strike its still point"</button>
+    }
+  </div>
   <div class="actions">
     <button on.click={bench.put(none)}><Icon name={icons.pencil}/>"Draw another"</button>
   </div>

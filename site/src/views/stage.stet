@@ -1,17 +1,30 @@
 // The cast bell, and the pointer that works on it.
 import /site/src/bench
 import /site/src/picture/aiming
+import /site/src/picture/ripples
 import /site/src/picture/section { Camera, Section }
 import /site/src/picture/solid { Solid }
 import /site/src/rules/bell { Bell }
 import /site/src/rules/curve { Point }
 import ./bronze { Bronze }
+import ./frames
 import ./marks
 
 pub view Stage(bell: Bell) {
   var pointer: Point? = none
+  var seconds_rung = 0.0
   live wall = Section(bell, Camera.fitting(bell))
-  live spot = if @pointer is some(pointer) { aiming.spot_under(@wall, pointer) } else { none }
+  live spot = if @pointer is some(pointer) {
+    aiming.spot_under(@wall, pointer, still_points: bench.still_points)
+  } else {
+    none
+  }
+
+  task quiver {
+    restart on bench.times_rung
+
+    await frames.animate(ripples.lasting_seconds, elapsed => @seconds_rung = elapsed)
+  }
 
   fn press(event: PointerEvent) {
     if event.button != 0 { return }
@@ -19,7 +32,7 @@ pub view Stage(bell: Bell) {
     if @spot is some(spot) { bench.strike(spot) }
   }
 
-  <Bronze solid={Solid { wall: @wall }}/>
+  <Bronze solid={Solid { wall: @wall, ripples: ripples.after(@seconds_rung, bench.sounding) }}/>
   <svg
     id="bell"
     viewBox={section.view_box}
@@ -30,6 +43,7 @@ pub view Stage(bell: Bell) {
     on.pointerleave={@pointer = none}
   >
     <marks.Hanger crown={@wall.outer[0]}/>
+    if bench.chosen_tone is some(tone) { <marks.Motion wall={@wall} tone={tone}/> }
     if @pointer is some(pointer) and @spot is some(spot) {
       <marks.Mallet wall={@wall} spot={spot} x={pointer.x}/>
     }

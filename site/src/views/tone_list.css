@@ -39,6 +39,13 @@ li { margin: 0 }
   background: #ffffff09;
 }
 
+.tone:hover { background: #ffffff18 }
+
+.tone[aria-pressed="true"] {
+  background: #eeb86224;
+  box-shadow: inset 0 0 0 1px var(--brass);
+}
+
 .in-tune { --needle: #8fe3a2 }
 
 .name { font: 1rem var(--font-heading) }

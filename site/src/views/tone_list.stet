@@ -21,14 +21,20 @@ pub view ToneList() {
 view ToneRow(tone: Tone) {
   live nearest = pitch.of(tone.millihertz)
 
-  <div id="tone-{tone.partial.name}" class="tone" class.in-tune={@nearest.is_in_tune()}>
+  <button
+    id="tone-{tone.partial.name}"
+    class="plain tone"
+    class.in-tune={@nearest.is_in_tune()}
+    aria-pressed={bench.chosen == tone.partial}
+    on.click={bench.choose(tone)}
+  >
     <span class="name">{tone.partial.label}</span>
     <span class="hertz">"{tone.hertz().to_fixed(1)} Hz"</span>
     <span class="note">{@nearest.note()}</span>
     <span class="gauge"><i style.left="{50 + @nearest.cents}%"></i></span>
     <span class="cents">{pitch.signed(F64(@nearest.cents))}</span>
     if bench.last_blow is some(spot) { <Level loudness={striking.loudness(tone, spot)}/> }
-  </div>
+  </button>
 }
 
 // Only true silence is called silent, so a faint tone is rounded up to 1%.
