@@ -11,6 +11,8 @@
   --brass: #eeb862;
   --ember: #ff8646;
   --still: #d9c8ff;
+  --lowers: #5cdcf0;
+  --raises: #ff7a9c;
 }
 
 body {
@@ -84,6 +86,14 @@ h2 {
   inset: 0;
   width: 100%;
   height: 100%;
+}
+
+.stage text {
+  font: italic 19px var(--font-heading);
+  paint-order: stroke;
+  stroke: var(--soot);
+  stroke-width: 4;
+  stroke-linejoin: round;
 }
 
 .caption {

@@ -1,7 +1,5 @@
 // How a ringing bell is bent, far larger and slower than in life.
 import math { tau }
-import /site/src/rules/bell { lip }
-import /site/src/rules/curve
 import /site/src/rules/tones { Tone, full_sway }
 
 pub const lasting_seconds = 3.5
@@ -26,9 +24,4 @@ pub fn after(seconds: F64, sounding: [Sounding]) -> List<Ripple> {
       swings: it.tone.sways.map(sway => size * F64(sway) / F64(full_sway)),
     }
   })
-}
-
-pub fn Ripple.swing_at(self, position: F64) -> F64 {
-  ring = position.floor().to_int_clamped(0, lip - 1)
-  curve.mix(@swings[ring], @swings[ring + 1], position - F64(ring))
 }

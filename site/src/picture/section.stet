@@ -45,6 +45,11 @@ pub fn inward(outer: [Point], ring: Int) -> Point {
   point(-downward.y, downward.x)
 }
 
+// A point in the air, this far out from a ring.
+pub fn Section.beside(self, ring: Int, distance: F64) -> Point {
+  @outer[ring] - inward(@outer, ring) * distance
+}
+
 pub fn mirrored(line: [Point]) -> List<Point> { line.map(place => point(-place.x, place.y)) }
 
 pub fn svg_points(line: [Point]) -> Text {

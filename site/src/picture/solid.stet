@@ -2,7 +2,7 @@
 // right of the picture, by way of the back.
 import browser
 import math { pi, tau }
-import /site/src/rules/bell { lip }
+import /site/src/rules/bell { lip, ring_count }
 import /site/src/rules/curve { Point, point }
 import ./light { Material }
 import ./ripples { Ripple }
@@ -23,6 +23,7 @@ pub data Solid {
   material: Material = light.bronze,
   swept: F64 = tau,
   ripples: List<Ripple> = [],
+  highlights: List<F64> = List.filled(ring_count, 0.0),
 }
 
 // One level of a face, `position` rings below the crown. `facing` points away from the axis.
@@ -44,8 +45,11 @@ pub fn Solid.paint(self, pen: CanvasRenderingContext2D) {
 }
 
 fn Solid.paint_hollow(self, pen: CanvasRenderingContext2D, inside: [Slice]) {
-  colors =
-    inside.map(slice => gradient(pen, slice.place.x, slice.facing * -1.0, @material.in_shadow()))
+  colors = inside.map(slice => {
+    material = @material.in_shadow().highlighted(curve.value_at(@highlights, slice.position))
+    gradient(pen, slice.place.x, slice.facing * -1.0, material)
+  })
+
   pen.save()
   trace_outline(
     pen,
@@ -104,7 +108,7 @@ fn Solid.paint_bands(
 fn Solid.turned(self, slice: Slice, angle: F64) -> Point {
   var radius = slice.place.x
   for ripple in @ripples {
-    radius += ripple.swing_at(slice.position) * (F64(ripple.waves) * angle).cos()
+    radius += curve.value_at(ripple.swings, slice.position) * (F64(ripple.waves) * angle).cos()
   }
 
   point(radius * angle.cos(), slice.place.y - tilt * radius * angle.sin())

@@ -7,6 +7,14 @@ pub fn point(x: F64, y: F64) -> Point { vec2(x, y) }
 
 pub fn mix(from: F64, to: F64, fraction: F64) -> F64 { from + (to - from) * fraction }
 
+// Reads between a list's items, where position 2.5 is halfway from the third to the fourth.
+pub fn value_at(values: [F64], position: F64) -> F64 {
+  require values.size >= 2
+
+  i = position.floor().to_int_clamped(0, values.size - 2)
+  mix(values[i], values[i + 1], position - F64(i))
+}
+
 // Rises gently from 0 to 1 as `value` goes from `start` to `end`.
 pub fn ease(value: F64, start: F64, end: F64) -> F64 {
   fraction = ((value - start) / (end - start)).clamp(0.0, 1.0)

@@ -29,14 +29,6 @@
   fill-opacity: 0.22;
 }
 
-text {
-  font: italic var(--label-size, 19px) var(--font-heading);
-  paint-order: stroke;
-  stroke: var(--soot);
-  stroke-width: 4;
-  stroke-linejoin: round;
-}
-
 .still {
   fill: var(--still);
   text-anchor: end;

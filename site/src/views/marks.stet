@@ -37,8 +37,7 @@ pub view Mallet(wall: Section, spot: Spot, x: F64) {
 // A halo on the left that's as wide as the tone moves the wall, and a line round each still point.
 pub view Motion(wall: Section, tone: Tone) {
   live halo = List.filled_by(ring_count, i => {
-    wall.outer[i]
-      - section.inward(wall.outer, i) * (widest_halo * F64(tone.sways[i].abs()) / F64(full_sway))
+    wall.beside(i, widest_halo * F64(tone.sways[i].abs()) / F64(full_sway))
   })
 
   <polygon class="halo" points={svg_points(section.mirrored(wall.outer + @halo.reversed()))}/>
@@ -52,7 +51,9 @@ pub view Motion(wall: Section, tone: Tone) {
   }
 }
 
+// It stops at the axis while the right of the bell is cut away.
 fn front_arc(wall: Section, spot: Spot) -> Text {
   edge = curve.along(wall.outer, spot.position())
-  "M{-edge.x} {edge.y} A{edge.x} {edge.x * tilt} 0 0 0 {edge.x} {edge.y}"
+  end = aiming.on_front(wall, spot, if bench.chosen is none { edge.x } else { 0.0 })
+  "M{-edge.x} {edge.y} A{edge.x} {edge.x * tilt} 0 0 0 {end.x} {end.y}"
 }

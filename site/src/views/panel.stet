@@ -18,12 +18,20 @@ pub view Panel(bell: Bell) {
         "Choose a tone to hear it alone, and to see where to tune it. A cent (¢) is a hundredth of a semitone."
       </p>
     } else {
-      <button class="small" on.click={bench.strike_still_point()}>"Strike its still point"</button>
+      <TuningTools/>
     }
   </div>
   <div class="actions">
     <button on.click={bench.put(none)}><Icon name={icons.pencil}/>"Draw another"</button>
   </div>
+}
+
+view TuningTools() {
+  <p class="key">
+    <span class="lowers">"Shaving lowers"</span>
+    <span class="raises">"Shaving raises"</span>
+  </p>
+  <button class="small" on.click={bench.strike_still_point()}>"Strike its still point"</button>
 }
 
 fn measurements(bell: Bell) -> Text {

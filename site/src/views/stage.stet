@@ -1,29 +1,21 @@
 // The cast bell, and the pointer that works on it.
 import /site/src/bench
+import /site/src/lathe
 import /site/src/picture/aiming
-import /site/src/picture/ripples
 import /site/src/picture/section { Camera, Section }
-import /site/src/picture/solid { Solid }
 import /site/src/rules/bell { Bell }
 import /site/src/rules/curve { Point }
-import ./bronze { Bronze }
-import ./frames
+import ./highlights { Highlights }
 import ./marks
+import ./moving_bell { MovingBell }
 
 pub view Stage(bell: Bell) {
   var pointer: Point? = none
-  var seconds_rung = 0.0
   live wall = Section(bell, Camera.fitting(bell))
   live spot = if @pointer is some(pointer) {
     aiming.spot_under(@wall, pointer, still_points: bench.still_points)
   } else {
     none
-  }
-
-  task quiver {
-    restart on bench.times_rung
-
-    await frames.animate(ripples.lasting_seconds, elapsed => @seconds_rung = elapsed)
   }
 
   fn press(event: PointerEvent) {
@@ -32,7 +24,7 @@ pub view Stage(bell: Bell) {
     if @spot is some(spot) { bench.strike(spot) }
   }
 
-  <Bronze solid={Solid { wall: @wall, ripples: ripples.after(@seconds_rung, bench.sounding) }}/>
+  <MovingBell wall={@wall}/>
   <svg
     id="bell"
     viewBox={section.view_box}
@@ -44,6 +36,7 @@ pub view Stage(bell: Bell) {
   >
     <marks.Hanger crown={@wall.outer[0]}/>
     if bench.chosen_tone is some(tone) { <marks.Motion wall={@wall} tone={tone}/> }
+    if lathe.advice is some(advice) { <Highlights wall={@wall} advice={advice}/> }
     if @pointer is some(pointer) and @spot is some(spot) {
       <marks.Mallet wall={@wall} spot={spot} x={pointer.x}/>
     }
