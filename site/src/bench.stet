@@ -1,6 +1,6 @@
 // The bell that's being worked on.
 import ./picture/ripples { Sounding }
-import ./rules/bell { Bell, lip }
+import ./rules/bell { Bell, Cut, lip }
 import ./rules/curve { Point }
 import ./rules/founding
 import ./rules/striking { Spot, Voice }
@@ -43,8 +43,7 @@ pub fn put(next: Bell?) {
   @bell = next
   @casting_at = none
   @chosen = none
-  @last_blow = none
-  @sounding = []
+  hush()
 }
 
 pub fn strike(spot: Spot) {
@@ -71,4 +70,21 @@ pub fn strike_still_point() {
   spots = if @still_points.size > 1 { @still_points[1..].reversed() } else { copy @still_points }
   next = (spots.find_where(spot => spot == @last_blow) else -1) + 1
   strike(spots.get(next) else spots.first() else return)
+}
+
+// Returns false if the cut is refused. The chosen tone sings, so that it can be tuned by ear.
+pub fn shave(cut: Cut) -> Bool {
+  after = @bell?.shaved(cut) else return false
+  @bell = after
+  hush()
+  Speaker.play(:noise(:scrape))
+  if @chosen_tone is some(tone) { Speaker.play(:sing(tone.millihertz)) }
+  true
+}
+
+// The last blow says nothing true about a bell that has changed.
+fn hush() {
+  if not @sounding.is_empty() { Speaker.play(:ring(:bench, [])) }
+  @last_blow = none
+  @sounding = []
 }

@@ -1,8 +1,24 @@
 import test_tabs { BrowserTab, css, wait }
+import ./rules/bell { Bell, Brush, Cut }
+import ./rules/samples
+import ./rules/tones
 import ./sound/speaker { Speaker }
-import ./visitor { Ear, arrive, cast, paint_at }
+import ./visitor { Ear, arrive, caption, cast, listed, paint_at, pitches_of, press_bell }
 
 with test_tabs, Speaker = Ear {}
+
+// Where the church bell's ring 20 is on the stage.
+const waist_x = 155.0
+const waist_y = 332.0
+
+fn shaved_at_waist(passes: Int, brush: Brush = :fine) -> Bell {
+  var shaved = samples.cast(:church)
+  for _ in 0..passes {
+    shaved = shaved.shaved(Cut { ring: 20, brush }) else panic("refused")
+  }
+
+  shaved
+}
 
 fn start_tuning() -> BrowserTab {
   tab = arrive()
@@ -26,4 +42,62 @@ test "the highlight is at the shoulder for the prime, and at the lip for the nom
   wait(4s)
   expect best_y(tab) > 440.0
   expect paint_at(tab, 50.0, 170.0).b < 50 and paint_at(tab, 50.0, 450.0).b > 100
+}
+
+test "a click makes one pass, which does what the page said it would" {
+  tab = start_tuning()
+  before = tones.millihertz(shaved_at_waist(0), :hum)
+  after = tones.millihertz(shaved_at_waist(1), :hum)
+  drop = "−{(1200.0 * (F64(before) / F64(after)).log2()).to_fixed(1)}¢"
+
+  // The wall is a tenth of the bell's radius, which is 438 mm.
+  tab.point_at(css("#bell"), waist_x, waist_y)
+  expect caption(tab) == "The wall is 43.8 mm here. A pass moves the hum {drop}."
+  expect tab.texts(css("#tone-hum .forecast")) == [drop]
+  expect tab.texts(css("#tone-superquint .forecast")) == ["0.0¢"]
+  press_bell(tab, waist_x, waist_y)
+  wait(1s)
+  expect caption(tab).starts_with("The wall is 43.6 mm here.")
+  expect listed(tab) == pitches_of(shaved_at_waist(1))
+  expect Speaker.play.calls.last()?.args.sound == :sing(after)
+}
+
+test "a held brush cuts until it would pierce the wall, and is then refused" {
+  tab = start_tuning()
+  tab.click("Coarse")
+  tab.point_at(css("#bell"), waist_x, waist_y)
+  tab.pointer_down()
+  wait(4s)
+  tab.pointer_up()
+
+  // 29 passes of 1.5 mm leave 0.3 mm, which is enough for one fine pass.
+  expect caption(tab) == "Refused: that cut would pierce the wall."
+  expect listed(tab) == pitches_of(shaved_at_waist(29, brush: :coarse))
+  expect tab.count(css(".too-thin")) == 5
+
+  tab.click("Fine")
+  press_bell(tab, waist_x, waist_y)
+  expect caption(tab) == "The wall is 0.1 mm here. This brush would go through."
+  press_bell(tab, waist_x, waist_y)
+  expect caption(tab) == "Refused: that cut would pierce the wall."
+}
+
+test "nothing is shaved while the bell is closed, or by a blow that slides across" {
+  tab = start_tuning()
+  tab.point_at(css("#bell"), -waist_x, waist_y)
+  tab.pointer_down()
+  tab.point_at(css("#bell"), waist_x, waist_y)
+  wait(1s)
+  tab.pointer_up()
+  tab.click(css("#tone-hum"))
+  press_bell(tab, waist_x, waist_y)
+  expect listed(tab) == pitches_of(shaved_at_waist(0))
+}
+
+test "an interrupted touch stops the brush" {
+  tab = start_tuning()
+  tab.finger_down(css("#bell"), waist_x, waist_y)
+  tab.cancel_touch()
+  wait(2s)
+  expect listed(tab) == pitches_of(shaved_at_waist(1))
 }

@@ -1,5 +1,7 @@
 // The things that a visitor does, for the page tests to share.
 import test_tabs { BrowserTab, css, open_tab, wait }
+import ./rules/bell { Bell }
+import ./rules/tones
 import ./sound/speaker { Speaker }
 import ./sound/synth { Sound }
 
@@ -55,4 +57,11 @@ pub fn heard() -> List<List<Text>> {
 pub fn paint_at(tab: BrowserTab, x: F64, y: F64) -> test_tabs.TestColor {
   scale = tab.bounding_box(css("canvas")).width / 800.0
   tab.color_at(css("canvas"), (x + 400.0) * scale, y * scale)
+}
+
+pub fn listed(tab: BrowserTab) -> List<Text> { tab.texts(css(".tone .hertz")) }
+
+// What the page should list for a bell.
+pub fn pitches_of(bell: Bell) -> List<Text> {
+  tones.of(bell).map(tone => "{tone.hertz().to_fixed(1)} Hz")
 }

@@ -1,11 +1,12 @@
 // Finds the place on the bell that's under the pointer.
-import /site/src/rules/bell { lip }
+import /site/src/rules/bell { RingIndex, lip }
 import /site/src/rules/curve { Point, point }
 import /site/src/rules/striking { Spot }
 import ./section { Section, tilt }
 
 const spots_per_ring = 8
 const mallet_reach = 36.0
+const brush_reach = 70.0
 const snapping_reach = 9.0
 
 // Where a spot's ring passes closest to `x`, on the front of the bell.
@@ -27,6 +28,14 @@ pub fn spot_under(wall: Section, pointer: Point, still_points: [Spot] = []) -> S
   })
 
   nearest(wall, spots + [Spot.on_ring(lip)], pointer, mallet_reach)
+}
+
+// The ring for the brush, from anywhere in the bell's open half, or just outside it.
+pub fn ring_under(wall: Section, pointer: Point) -> RingIndex? {
+  gaps = wall.outer.map(place => (place - pointer).length())
+  ring = try gaps.find(try gaps.min())
+  is_inside = pointer.x <= wall.outer[ring].x and wall.outer[0].y <= pointer.y <= wall.outer[lip].y
+  if pointer.x > 0.0 and (is_inside or gaps[ring] <= brush_reach) { ring } else { none }
 }
 
 fn nearest(wall: Section, spots: [Spot], pointer: Point, reach: F64) -> Spot? {

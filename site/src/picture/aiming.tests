@@ -19,3 +19,11 @@ test "a still point draws the mallet only when it's close" {
   expect spot_under(tube_wall(), point(-150.0, 210.0), still_points: [still]) == still
   expect spot_under(tube_wall(), point(-150.0, 215.0), still_points: [still])?.position() == 11.5
 }
+
+test "the brush finds a ring from inside the right half, but not from the left or from afar" {
+  expect ring_under(tube_wall(), point(5.0, 203.0)) == 10
+  expect ring_under(tube_wall(), point(200.0, 207.0)) == 11
+  expect ring_under(tube_wall(), point(-5.0, 203.0)) is none
+  expect ring_under(tube_wall(), point(230.0, 203.0)) is none
+  expect ring_under(tube_wall(), point(100.0, 520.0)) is none
+}

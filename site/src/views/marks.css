@@ -58,6 +58,25 @@
   stroke-linecap: round;
 }
 
+.brush {
+  fill: #c9ced4;
+  stroke-linecap: round;
+  filter: drop-shadow(0 0 3px #000);
+}
+
+.handle {
+  stroke: #a9774a;
+  stroke-width: 9;
+}
+
+.bristle {
+  stroke: #fff;
+  stroke-width: 1.8;
+}
+
+.refused { fill: #ff5b45 }
+.refused .bristle { stroke: #ff5b45 }
+
 .shock {
   fill: none;
   stroke: #fff;

@@ -1,11 +1,13 @@
 // What's drawn over the painted bell.
 import /site/src/bench
+import /site/src/lathe
 import /site/src/picture/aiming
 import /site/src/picture/section { Section, svg_points, tilt }
 import /site/src/rules/bell { ring_count }
 import /site/src/rules/curve { Point }
 import /site/src/rules/striking { Spot }
 import /site/src/rules/tones { Tone, full_sway }
+import ./moving_bell { open_sweep }
 
 const widest_halo = 34.0
 
@@ -51,9 +53,31 @@ pub view Motion(wall: Section, tone: Tone) {
   }
 }
 
-// It stops at the axis while the right of the bell is cut away.
+pub view BrushHead(wall: Section, ring: Int) {
+  live inward = section.inward(wall.outer, ring)
+  live degrees = @inward.y.atan2(@inward.x).to_degrees()
+  live place = wall.inner[ring]
+
+  <g
+    class="brush"
+    class.refused={lathe.was_refused}
+    transform="translate({@place.x} {@place.y}) rotate({@degrees})"
+  >
+    <line class="handle" x1="30" x2="84"/>
+    for bristle in -4..=4 {
+      <line class="bristle" x1={1 + bristle.abs()} y1={bristle * 4} x2="26" y2={bristle * 2}/>
+    }
+    <rect x="24" y="-11" width="12" height="22" rx="3"/>
+  </g>
+}
+
+// It stops short while the right of the bell is cut away.
 fn front_arc(wall: Section, spot: Spot) -> Text {
   edge = curve.along(wall.outer, spot.position())
-  end = aiming.on_front(wall, spot, if bench.chosen is none { edge.x } else { 0.0 })
+  end = aiming.on_front(
+    wall,
+    spot,
+    if bench.chosen is none { edge.x } else { edge.x * open_sweep.cos() },
+  )
   "M{-edge.x} {edge.y} A{edge.x} {edge.x * tilt} 0 0 0 {end.x} {end.y}"
 }

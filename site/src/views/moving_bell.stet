@@ -10,7 +10,7 @@ import /site/src/rules/curve
 import ./bronze { Bronze }
 import ./frames
 
-const open_sweep = 0.73 * tau
+pub const open_sweep = 0.73 * tau
 const opening_seconds = 0.4
 
 pub view MovingBell(wall: Section) {

@@ -1,7 +1,8 @@
 // What's beside a cast bell.
 import icons { Icon }
 import /site/src/bench
-import /site/src/rules/bell { Bell }
+import /site/src/lathe
+import /site/src/rules/bell { Bell, Brush }
 import /site/src/rules/pitch
 import /site/src/rules/tones
 import ./tone_list { ToneList }
@@ -31,6 +32,13 @@ view TuningTools() {
     <span class="lowers">"Shaving lowers"</span>
     <span class="raises">"Shaving raises"</span>
   </p>
+  <div class="segmented" role="group" aria-label="Brush">
+    for brush in Brush.all {
+      <button class="small" aria-pressed={lathe.brush == brush} on.click={lathe.pick_up(brush)}>
+        {brush.label}
+      </button>
+    }
+  </div>
   <button class="small" on.click={bench.strike_still_point()}>"Strike its still point"</button>
 }
 

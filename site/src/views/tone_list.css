@@ -54,6 +54,7 @@ li { margin: 0 }
 .cents,
 .note,
 .level,
+.forecast,
 .last { text-align: right }
 
 .hertz { color: var(--faded) }

@@ -1,5 +1,6 @@
 // The bell's tones, from low to high.
 import /site/src/bench
+import /site/src/lathe
 import /site/src/rules/pitch
 import /site/src/rules/striking
 import /site/src/rules/tones { Tone, full_sway }
@@ -10,7 +11,9 @@ pub view ToneList() {
       <span>"Tone"</span>
       <span class="hertz">"Pitch"</span>
       <span class="nearest">"Nearest note"</span>
-      <span class="last">"Last blow"</span>
+      <span class="last">
+        if lathe.next_cut is none { "Last blow" } else { "Next pass" }
+      </span>
     </div>
     <ol aria-label="Tones, from low to high">
       for tone in bench.chord { <li><ToneRow tone={tone}/></li> }
@@ -33,7 +36,13 @@ view ToneRow(tone: Tone) {
     <span class="note">{@nearest.note()}</span>
     <span class="gauge"><i style.left="{50 + @nearest.cents}%"></i></span>
     <span class="cents">{pitch.signed(F64(@nearest.cents))}</span>
-    if bench.last_blow is some(spot) { <Level loudness={striking.loudness(tone, spot)}/> }
+    if lathe.next_cut is not none {
+      <span class="forecast">
+        {lathe.forecast(tone).map(cents => pitch.signed(cents, places: 1)) else "–"}
+      </span>
+    } else if bench.last_blow is some(spot) {
+      <Level loudness={striking.loudness(tone, spot)}/>
+    }
   </button>
 }
 
