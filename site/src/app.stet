@@ -1,6 +1,8 @@
+import widgets/tooltips { Tooltips }
 import ./bench
 import ./sound/speaker { BrowserSpeaker, Speaker }
 import ./views/casting { Casting }
+import ./views/masthead { Masthead }
 import ./views/panel { Panel }
 import ./views/sheet { Sheet }
 import ./views/stage { Stage }
@@ -11,9 +13,7 @@ with Speaker = BrowserSpeaker {}
 view Page() {
   // A finger only counts as permission to make sound once it lifts.
   <div class="foundry dark" on.pointerup={speaker.wake()}>
-    <header>
-      <h1>"Draw a Bell, " <em>"Ring It"</em></h1>
-    </header>
+    <Masthead/>
     <main>
       <div class="floor">
         <div class="stage">
@@ -37,5 +37,6 @@ view Page() {
         }
       </aside>
     </main>
+    <Tooltips/>
   </div>
 }

@@ -1,4 +1,7 @@
 // The bell that's being worked on.
+import json { Json }
+import storage
+import extra/undo { History }
 import ./picture/ripples { Sounding }
 import ./rules/bell { Bell, Cut, lip }
 import ./rules/curve { Point }
@@ -7,8 +10,18 @@ import ./rules/striking { Spot, Voice }
 import ./rules/tones { Partial, Tone, full_sway }
 import ./sound/speaker { Speaker }
 
+data Kept is Json { bell: Bell? = none }
+
+// Each tab has its own bench, which outlasts a reload.
+live kept = storage.slot("bench", Kept {}, area: :session, shows_notice: false)
+
 // While there's none, the page shows the sheet to draw on.
-pub var bell: Bell? = none
+pub var bell: Bell? = @kept.value.bell
+
+pub var history = History<Bell?>.new(max_steps: 200)
+
+// All the passes of one press of the brush are one step to undo.
+var is_mid_stroke = false
 
 // While the bell is still in its mold, this is where on the sheet its crown was drawn.
 pub var casting_at: F64? = none
@@ -28,6 +41,12 @@ pub live still_points: List<Spot> = if @chosen_tone is some(tone) {
   []
 }
 
+task keep {
+  restart on @bell
+
+  @kept.set(Kept { bell: @bell })
+}
+
 pub fn cast(stroke: [Point]) {
   made = founding.cast(stroke)
   put(made.bell)
@@ -40,9 +59,24 @@ pub fn finish_casting() {
 }
 
 pub fn put(next: Bell?) {
-  @bell = next
-  @casting_at = none
+  @history.change(edit @bell, it => it = copy next)
   @chosen = none
+  settle()
+}
+
+pub fn undo() {
+  if @history.undo(edit @bell) { settle() }
+}
+
+pub fn redo() {
+  if @history.redo(edit @bell) { settle() }
+}
+
+// Ends whatever was going on with the bell that was here before.
+fn settle() {
+  @casting_at = none
+  if @bell is none { @chosen = none }
+  end_stroke()
   hush()
 }
 
@@ -75,12 +109,16 @@ pub fn strike_still_point() {
 // Returns false if the cut is refused. The chosen tone sings, so that it can be tuned by ear.
 pub fn shave(cut: Cut) -> Bool {
   after = @bell?.shaved(cut) else return false
+  if not @is_mid_stroke { @history.record(@bell) }
+  @is_mid_stroke = true
   @bell = after
   hush()
   Speaker.play(:noise(:scrape))
   if @chosen_tone is some(tone) { Speaker.play(:sing(tone.millihertz)) }
   true
 }
+
+pub fn end_stroke() { @is_mid_stroke = false }
 
 // The last blow says nothing true about a bell that has changed.
 fn hush() {

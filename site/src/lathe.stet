@@ -44,7 +44,10 @@ pub fn press(pointer_id: Int) {
   make_pass()
 }
 
-pub fn lift() { @held_by = none }
+pub fn lift() {
+  @held_by = none
+  bench.end_stroke()
+}
 
 fn make_pass() {
   if @next_cut is some(cut) and not bench.shave(cut) { @refusal = (bench.bell, @next_cut) }

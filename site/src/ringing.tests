@@ -1,4 +1,4 @@
-import test_tabs { css }
+import test_tabs { css, wait }
 import ./rules/tones { Partial }
 import ./sound/speaker { Speaker }
 import ./visitor { Ear, arrive, cast, draw, heard, press_bell }
@@ -91,4 +91,13 @@ test "the still point button silences each tone" {
     own_pitch = tab.texts(css("#tone-{partial.name} .hertz"))[0]
     expect heard().last() is some(pitches) and not pitches.has(own_pitch)
   }
+}
+
+test "a casting that's undone halfway never rings" {
+  tab = arrive()
+  tab.click("Church bell")
+  wait(1500ms)
+  tab.click("Undo")
+  wait(4s)
+  expect tab.count(css("#sheet")) == 1 and heard().is_empty()
 }

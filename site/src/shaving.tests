@@ -101,3 +101,25 @@ test "an interrupted touch stops the brush" {
   wait(2s)
   expect listed(tab) == pitches_of(shaved_at_waist(1))
 }
+
+test "Undo takes back one press of the brush, however long it was held" {
+  tab = start_tuning()
+  press_bell(tab, waist_x, waist_y)
+  tab.pointer_down()
+  wait(1s)
+  tab.pointer_up()
+  held = listed(tab)
+  tab.click("Undo")
+  expect listed(tab) == pitches_of(shaved_at_waist(1))
+  tab.click("Redo")
+  expect listed(tab) == held and tab.is_disabled("Redo")
+}
+
+test "a tuned bell isn't lost to Draw another, or to a reload" {
+  tab = start_tuning()
+  press_bell(tab, waist_x, waist_y)
+  tab.click("Draw another")
+  tab.click("Undo")
+  tab.reload()
+  expect listed(tab) == pitches_of(shaved_at_waist(1))
+}
