@@ -1,0 +1,60 @@
+// The row that finished bells hang in.
+import json { Json }
+import ./bell { Bell }
+
+pub const hooks = 16
+
+pub data Hung { key id: Int, bell: Bell }
+
+pub type Row { pub readonly hung: List<Hung> = [], next_id: Int = 0 }
+  claim @hung.size <= hooks
+  claim every entry in @hung { entry.id < @next_id }
+  // allow(slow-guard): There are at most 16 bells.
+  claim every i, first in @hung {
+    every j, second in @hung { i == j or first.id != second.id }
+  }
+
+pub Row is Json
+
+pub fn Row.new() -> Row { Row {} }
+
+pub fn Row.free_hooks(self) -> Int { hooks - @hung.size }
+
+// Hangs all of the bells at the end, or none if they don't all fit.
+pub fn Row.hang(edit self, bells: [Bell]) -> Bool {
+  claim result == (old @hung.size + bells.size <= hooks)
+  claim result or identical(self, old self)
+  claim if result {
+    @hung.map(entry => entry.bell) == (old @hung).map(entry => entry.bell) + bells
+  }
+
+  if bells.size > @free_hooks() { return false }
+  first_id = @next_id
+  @next_id += bells.size
+  @hung.append(List.filled_by(bells.size, i => Hung { id: first_id + i, bell: bells[i] }))
+  true
+}
+
+// Returns the bell and the place that it had, or none if it has already gone.
+pub fn Row.take_down(edit self, id: Int) -> (Bell, Size)? {
+  claim every entry in @hung { entry.id != id }
+  claim every entry in old @hung { entry.id == id or @hung.has(entry) }
+
+  place = try @hung.find_where(entry => entry.id == id)
+  (@hung.remove(place).bell, place)
+}
+
+// Returns false if the row has filled up meanwhile.
+pub fn Row.put_back(edit self, bell: Bell, place: Size) -> Bool {
+  if not @hang([bell]) { return false }
+  @move(@next_id - 1, place)
+  true
+}
+
+pub fn Row.move(edit self, id: Int, place: Size) {
+  claim is_permutation(@hung, old @hung)
+
+  from = @hung.find_where(entry => entry.id == id) else return
+  moved = @hung.remove(from)
+  @hung.insert(min(place, @hung.size), moved)
+}
