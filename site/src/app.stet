@@ -1,6 +1,8 @@
+import widgets/toasts { ToastList }
 import widgets/tooltips { Tooltips }
 import ./bench
 import ./sound/speaker { BrowserSpeaker, Speaker }
+import ./views/bell_row { BellRow }
 import ./views/casting { Casting }
 import ./views/masthead { Masthead }
 import ./views/panel { Panel }
@@ -37,6 +39,8 @@ view Page() {
         }
       </aside>
     </main>
+    <BellRow/>
+    <ToastList/>
     <Tooltips/>
   </div>
 }

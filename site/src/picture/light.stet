@@ -6,10 +6,10 @@ pub Color is vector
 
 pub fn rgb(red: F64, green: F64, blue: F64) -> Color { Color { red, green, blue } }
 
-// Bright light rolls off toward white, as it does on film.
 pub fn Color.css(self) -> Text { "rgb({exposed(@red)} {exposed(@green)} {exposed(@blue)})" }
 
-fn exposed(light: F64) -> Int { (255.0 * (1.0 - (-light).exp())).to_int_clamped(0, 255) }
+// Bright light rolls off toward white, as it does on film.
+pub fn exposed(light: F64) -> Int { (255.0 * (1.0 - (-light).exp())).to_int_clamped(0, 255) }
 
 pub data Material { body: Color, polish: F64, glow: Color = rgb(0.0, 0.0, 0.0) }
 

@@ -1,4 +1,7 @@
 // Names pitches as a piano tuner would. A cent is a hundredth of a semitone.
+import ./bell { Bell }
+import ./tones
+
 const letters: List<Text> = ["C", "C♯", "D", "E♭", "E", "F", "F♯", "G", "A♭", "A", "B♭", "B"]
 const concert_a_millihertz = 440_000
 const concert_a_semitones = 57
@@ -13,6 +16,9 @@ pub fn of(millihertz: Int) -> Pitch {
   steps = (above_a + 50).floor_div(100)
   Pitch { semitones: concert_a_semitones + steps, cents: above_a - 100 * steps }
 }
+
+// A bell is named for its hum.
+pub fn name_of(bell: Bell) -> Text { of(tones.millihertz(bell, :hum)).note() }
 
 pub fn cents_between(from_millihertz: Int, to_millihertz: Int) -> F64 {
   1200.0 * (F64(to_millihertz) / F64(from_millihertz)).log2()

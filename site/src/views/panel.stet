@@ -1,5 +1,6 @@
 // What's beside a cast bell.
 import icons { Icon }
+import /site/src/belfry
 import /site/src/bench
 import /site/src/lathe
 import /site/src/rules/bell { Bell, Brush }
@@ -9,7 +10,7 @@ import ./tone_list { ToneList }
 
 pub view Panel(bell: Bell) {
   <hgroup>
-    <h2>"A bell in {pitch.of(tones.millihertz(bell, :hum)).note()}"</h2>
+    <h2>"A bell in {pitch.name_of(bell)}"</h2>
     <p id="measurements">{measurements(bell)}</p>
   </hgroup>
   <ToneList/>
@@ -23,6 +24,9 @@ pub view Panel(bell: Bell) {
     }
   </div>
   <div class="actions">
+    <button class="primary" disabled={belfry.free_hooks == 0} on.click={belfry.hang_bell()}>
+      <Icon name={icons.bell}/>"Hang it up"
+    </button>
     <button on.click={bench.put(none)}><Icon name={icons.pencil}/>"Draw another"</button>
   </div>
 }

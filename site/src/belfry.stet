@@ -1,0 +1,43 @@
+// The finished bells, which are kept in the browser.
+import storage
+import widgets/toasts
+import ./bench
+import ./rules/bell { lip }
+import ./rules/row { Hung, Row }
+import ./rules/striking { Spot }
+import ./rules/tones
+import ./sound/speaker { Speaker }
+
+live saved = storage.slot("row", Row())
+
+pub live hung: List<Hung> = @saved.value.hung
+pub live free_hooks = @saved.value.free_hooks()
+
+// How often each bell has rung, by its id. A bell swings when its count changes.
+pub var times_rung = Map<Int, Int>()
+
+pub fn ring(entry: Hung) {
+  @times_rung.get_or_insert(entry.id, 0) += 1
+  Speaker.play(:noise(:knock))
+  Speaker.play(:ring(:hung(entry.id), striking.voices(tones.of(entry.bell), Spot.on_ring(lip))))
+}
+
+// Moves the bench's bell to the row, which leaves the sheet ready for the next.
+pub fn hang_bell() {
+  finished = copy (bench.bell else return)
+  if not @saved.change(it => it.hang([finished])) { return }
+  bench.put(none)
+  if @hung.last() is some(entry) { ring(entry) }
+}
+
+pub fn move(id: Int, place: Size) { @saved.change(it => it.move(id, place)) }
+
+pub action melt(id: Int) {
+  overlap if running
+
+  (melted, place) = @saved.change(it => it.take_down(id)) else return
+  if not await toasts.show_with_button("The bell is melted down.", "Put it back") { return }
+  if @saved.change(it => it.put_back(melted, place)) { return }
+  bench.put(melted)
+  toasts.show("The row is full, so it's on the bench.")
+}

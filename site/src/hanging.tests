@@ -1,0 +1,69 @@
+import test_tabs { BrowserTab, css }
+import ./sound/speaker { Speaker }
+import ./visitor { Ear, arrive, cast, heard, listed, press_bell }
+
+with test_tabs, Speaker = Ear {}
+
+fn hang(tab: BrowserTab, pattern: Str) {
+  cast(tab, pattern: pattern)
+  tab.click("Hang it up")
+}
+
+fn notes(tab: BrowserTab) -> Text { tab.texts(css(".bell-note")).join(" ") }
+
+test "a hung bell rings as it was tuned, even after a reload, and can be copied back" {
+  tab = arrive()
+  expect tab.is_visible("Finished bells hang here, ready to play.")
+  cast(tab)
+  tab.click(css("#tone-hum"))
+  press_bell(tab, 155.0, 332.0)
+  tuned = listed(tab)
+  tab.click("Hang it up")
+  expect tab.count(css("#sheet")) == 1
+
+  tab.reload()
+  before = heard().size
+  tab.click("Ring the A3 bell")
+  tab.press_in("Ring the A3 bell", "enter")
+  expect heard()[before..] == [tuned, tuned]
+
+  tab.click("Copy the A3 bell to the bench")
+  expect listed(tab) == tuned and notes(tab) == "A3"
+}
+
+test "a melted bell can be put back where it was" {
+  tab = arrive()
+  hang(tab, "Church bell")
+  hang(tab, "Bowl")
+  tab.click("Melt down the A3 bell")
+  expect notes(tab) == "B♭3"
+  tab.click("Put it back")
+  expect notes(tab) == "A3 B♭3"
+}
+
+test "bells can be put in another order" {
+  tab = arrive()
+  hang(tab, "Church bell")
+  hang(tab, "Bowl")
+  tab.press_in(css(".hooks li:first-child > button:first-child"), "space")
+  tab.press("right")
+  tab.press("space")
+  tab.reload()
+  expect notes(tab) == "B♭3 A3"
+}
+
+test "two tabs have their own benches, and share the row" {
+  (first, second) = (arrive(), arrive())
+  cast(first)
+  cast(second, pattern: "Lily")
+  first.click("Hang it up")
+  second.click("Hang it up")
+  expect notes(first) == "A3 A4" and notes(second) == "A3 A4"
+}
+
+test "a bell still hangs for now if the browser can't save it" {
+  tab = arrive()
+  tab.set_storage_full(true)
+  hang(tab, "Bowl")
+  expect notes(tab) == "B♭3"
+}

@@ -1,0 +1,68 @@
+// The beam that finished bells hang from.
+import icons { Icon }
+import extra/sortable { Sortable }
+import /site/src/belfry
+import /site/src/bench
+import /site/src/rules/pitch
+import /site/src/rules/row { Hung }
+import ./little_bell { LittleBell, extent }
+
+live largest = belfry.hung.map(entry => extent(entry.bell)).max() else 1
+
+pub view BellRow() {
+  <section aria-labelledby="row-title">
+    <header>
+      <h2 id="row-title">"Your bells"</h2>
+    </header>
+    if belfry.hung.is_empty() {
+      <p class="bare">"Finished bells hang here, ready to play."</p>
+    } else {
+      <Sortable
+        class="hooks"
+        items={belfry.hung}
+        id={entry => entry.id}
+        name={entry => "the {pitch.name_of(entry.bell)} bell"}
+        label="Your bells"
+        flow={:across}
+        by_handle_only
+        on.move={belfry.move(value.id, value.to.index)}
+      >
+        view row(entry) { <HungBell entry={entry}/> }
+      </Sortable>
+    }
+  </section>
+}
+
+view HungBell(entry: Hung) {
+  live note = pitch.name_of(entry.bell)
+  live times_rung = belfry.times_rung.get(entry.id) else 0
+
+  // An instrument sounds on the press. A click with no press behind it comes from the keyboard.
+  <button
+    class="plain ringer"
+    aria-label="Ring the {@note} bell"
+    on.pointerdown={if event.button == 0 { belfry.ring(entry) }}
+    on.click={if event.click_count == 0 { belfry.ring(entry) }}
+  >
+    <span class="swing" class.rung={@times_rung > 0} key={@times_rung}>
+      <LittleBell bell={entry.bell} largest={@largest}/>
+    </span>
+    <span class="bell-note">{@note}</span>
+  </button>
+  <button
+    class="ghost icon small"
+    aria-label="Copy the {@note} bell to the bench"
+    data-tip="Copy to the bench"
+    on.click={bench.put(entry.bell)}
+  >
+    <Icon name={icons.hammer}/>
+  </button>
+  <button
+    class="ghost icon small"
+    aria-label="Melt down the {@note} bell"
+    data-tip="Melt down"
+    on.click={belfry.melt(entry.id)}
+  >
+    <Icon name={icons.flame}/>
+  </button>
+}
