@@ -3,6 +3,8 @@ import storage
 import widgets/toasts
 import ./bench
 import ./rules/bell { lip }
+import ./rules/music { Piece }
+import ./rules/octave
 import ./rules/row { Hung, Row }
 import ./rules/striking { Spot }
 import ./rules/tones
@@ -16,10 +18,16 @@ pub live free_hooks = @saved.value.free_hooks()
 // How often each bell has rung, by its id. A bell swings when its count changes.
 pub var times_rung = Map<Int, Int>()
 
+pub var playing: Piece? = none
+
 pub fn ring(entry: Hung) {
   @times_rung.get_or_insert(entry.id, 0) += 1
   Speaker.play(:noise(:knock))
   Speaker.play(:ring(:hung(entry.id), striking.voices(tones.of(entry.bell), Spot.on_ring(lip))))
+}
+
+pub fn ring_at(place: Int) {
+  if @hung.get(place) is some(entry) { ring(entry) }
 }
 
 // Moves the bench's bell to the row, which leaves the sheet ready for the next.
@@ -27,7 +35,41 @@ pub fn hang_bell() {
   finished = copy (bench.bell else return)
   if not @saved.change(it => it.hang([finished])) { return }
   bench.put(none)
-  if @hung.last() is some(entry) { ring(entry) }
+  ring_at(@hung.size - 1)
+}
+
+pub fn hang_octave() {
+  bells =
+    octave.of(bench.bell else return) else return toasts.show("This bell is too small to copy.")
+  if not @saved.change(it => it.hang(bells)) { return }
+  bench.put(none)
+  ring_from(@hung.size - bells.size)
+}
+
+action ring_from(first: Int) {
+  restart if running
+
+  for place in first..@hung.size {
+    ring_at(place)
+    await sleep(220ms)
+  }
+}
+
+// Stops the piece if it's the one that's playing.
+pub fn play_or_stop(piece: Piece) {
+  @playing = if @playing == piece { none } else { piece }
+}
+
+task perform {
+  restart on @playing, @hung.size
+
+  piece = @playing else return
+  for note in piece.notes(@hung.size) {
+    ring_at(note.place)
+    await sleep(note.length)
+  }
+
+  @playing = none
 }
 
 pub fn move(id: Int, place: Size) { @saved.change(it => it.move(id, place)) }

@@ -1,4 +1,4 @@
-import test_tabs { BrowserTab, css }
+import test_tabs { BrowserTab, css, wait }
 import ./sound/speaker { Speaker }
 import ./visitor { Ear, arrive, cast, heard, listed, press_bell }
 
@@ -66,4 +66,48 @@ test "a bell still hangs for now if the browser can't save it" {
   tab.set_storage_full(true)
   hang(tab, "Bowl")
   expect notes(tab) == "B♭3"
+}
+
+fn hang_scale(tab: BrowserTab) {
+  cast(tab, pattern: "Temple bell")
+  tab.click("Hang a scale")
+  wait(2s)
+}
+
+test "two scales fill the row, which then takes no more until there's room" {
+  tab = arrive()
+  hang_scale(tab)
+  expect notes(tab) == "F3 G3 A3 B♭3 C4 D4 E4 F4"
+  hang_scale(tab)
+  cast(tab)
+  expect tab.is_disabled("Hang it up")
+  expect tab.is_visible("The row is full. Melt a bell down to make room.")
+
+  tab.click(css(".hooks li:last-child [data-tip='Melt down']"))
+  expect tab.is_disabled("Hang a scale")
+  expect tab.is_visible("A scale needs 8 free hooks, and the row has 1.")
+  tab.click("Hang it up")
+  tab.click("Put it back")
+  expect tab.count(css(".bell-note")) == 16 and tab.is_visible("A bell in F4")
+}
+
+// The ids of the hung bells that have rung, leaving out the first `skipped` sounds.
+fn rung_since(skipped: Size) -> List<Int> {
+  Speaker.play.calls[skipped..].filter_map(call => {
+    :ring(:hung(id), _) = call.args.sound else return none
+    id
+  })
+}
+
+test "one piece takes over from another, and stops when it's pressed again" {
+  tab = arrive()
+  hang_scale(tab)
+  before = Speaker.play.calls.size
+  tab.click("Ode to Joy")
+  wait(1800ms)
+  tab.click("Ring changes")
+  wait(700ms)
+  tab.click("Ring changes")
+  wait(3s)
+  expect rung_since(before) == [2, 2, 3, 4, 7, 6, 5]
 }

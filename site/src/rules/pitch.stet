@@ -2,7 +2,7 @@
 import ./bell { Bell }
 import ./tones
 
-const letters: List<Text> = ["C", "C♯", "D", "E♭", "E", "F", "F♯", "G", "A♭", "A", "B♭", "B"]
+const letters: List<Text> = ["C", "C♯", "D", "E♭", "E", "F", "F♯", "G", "G♯", "A", "B♭", "B"]
 const concert_a_millihertz = 440_000
 const concert_a_semitones = 57
 const tolerated_cents = 5

@@ -3,6 +3,7 @@ import icons { Icon }
 import extra/sortable { Sortable }
 import /site/src/belfry
 import /site/src/bench
+import /site/src/rules/music { Piece }
 import /site/src/rules/pitch
 import /site/src/rules/row { Hung }
 import ./little_bell { LittleBell, extent }
@@ -13,6 +14,9 @@ pub view BellRow() {
   <section aria-labelledby="row-title">
     <header>
       <h2 id="row-title">"Your bells"</h2>
+      for piece in Piece.all {
+        if belfry.hung.size >= piece.bells_needed { <PlayButton piece={piece}/> }
+      }
     </header>
     if belfry.hung.is_empty() {
       <p class="bare">"Finished bells hang here, ready to play."</p>
@@ -31,6 +35,15 @@ pub view BellRow() {
       </Sortable>
     }
   </section>
+}
+
+view PlayButton(piece: Piece) {
+  live is_playing = belfry.playing == piece
+
+  <button class="small" aria-pressed={@is_playing} on.click={belfry.play_or_stop(piece)}>
+    <Icon name={if @is_playing { icons.square } else { icons.play }}/>
+    {piece.label}
+  </button>
 }
 
 view HungBell(entry: Hung) {

@@ -10,13 +10,15 @@ hgroup {
   justify-content: space-between;
 }
 
-hgroup p,
-.tools p {
+p {
   color: var(--faded);
   font-size: 0.8rem;
 }
 
-.actions button { flex: auto }
+.actions button {
+  flex: auto;
+  padding-inline: 0.45rem;
+}
 
 .tools {
   display: flex;

@@ -4,6 +4,7 @@ import /site/src/belfry
 import /site/src/bench
 import /site/src/lathe
 import /site/src/rules/bell { Bell, Brush }
+import /site/src/rules/octave
 import /site/src/rules/pitch
 import /site/src/rules/tones
 import ./tone_list { ToneList }
@@ -23,12 +24,30 @@ pub view Panel(bell: Bell) {
       <TuningTools/>
     }
   </div>
+  <Actions/>
+}
+
+view Actions() {
   <div class="actions">
     <button class="primary" disabled={belfry.free_hooks == 0} on.click={belfry.hang_bell()}>
       <Icon name={icons.bell}/>"Hang it up"
     </button>
+    <button
+      data-tip="Hang it in eight sizes, to make a major scale"
+      disabled={belfry.free_hooks < octave.size}
+      on.click={belfry.hang_octave()}
+    >
+      <Icon name={icons.music}/>"Hang a scale"
+    </button>
     <button on.click={bench.put(none)}><Icon name={icons.pencil}/>"Draw another"</button>
   </div>
+  if belfry.free_hooks == 0 {
+    <p class="room">"The row is full. Melt a bell down to make room."</p>
+  } else if belfry.free_hooks < octave.size {
+    <p class="room">
+      "A scale needs {octave.size} free hooks, and the row has {belfry.free_hooks}."
+    </p>
+  }
 }
 
 view TuningTools() {

@@ -1,0 +1,30 @@
+// Copies one bell in eight sizes. Scaling a bell moves all of its tones alike, so the copies keep
+// its tuning.
+import ./bell { Bell, Depth, Radius, Ring, Wall, ring_count }
+
+const major_scale = [0, 2, 4, 5, 7, 9, 11, 12]
+pub const size = major_scale.size
+
+// A major scale, from low to high. The bell is the lowest note, unless it's small enough to be cast
+// at twice its size, and then it's the highest.
+pub fn of(bell: Bell) -> List<Bell>? {
+  lowest = if transposed(bell, -12) is none { 0 } else { -12 }
+  var bells = List<Bell>()
+  for step in major_scale { bells.push(try transposed(bell, lowest + step)) }
+  bells
+}
+
+// It's none if the copy would be too large or too small to cast.
+fn transposed(bell: Bell, semitones: Int) -> Bell? {
+  factor = (F64(-semitones) / 12.0).exp2()
+  rings = bell.rings.filter_map(ring => Ring {
+    radius: try Radius.of(scaled(ring.radius, factor)),
+    depth: try Depth.of(scaled(ring.depth, factor)),
+    wall: try Wall.of(scaled(ring.wall, factor)),
+  })
+
+  if rings.size == ring_count { Bell { rings } } else { none }
+}
+
+// It rounds up, so that the thinnest wall is still a wall.
+fn scaled(microns: Int, factor: F64) -> Int { (F64(microns) * factor).ceil().to_int_clamped() }
