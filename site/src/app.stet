@@ -1,6 +1,7 @@
 import widgets/toasts { ToastList }
 import widgets/tooltips { Tooltips }
 import ./bench
+import ./keys
 import ./sound/speaker { BrowserSpeaker, Speaker }
 import ./views/bell_row { BellRow }
 import ./views/casting { Casting }
@@ -14,7 +15,7 @@ with Speaker = BrowserSpeaker {}
 
 view Page() {
   // A finger only counts as permission to make sound once it lifts.
-  <div class="foundry dark" on.pointerup={speaker.wake()}>
+  <div class="foundry dark" on.pointerup={speaker.wake()} on.keydown={keys.press(event)}>
     <Masthead/>
     <main>
       <div class="floor">

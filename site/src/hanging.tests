@@ -111,3 +111,16 @@ test "one piece takes over from another, and stops when it's pressed again" {
   wait(3s)
   expect rung_since(before) == [2, 2, 3, 4, 7, 6, 5]
 }
+
+test "a key rings the bell that shows it, once for each press" {
+  tab = arrive()
+  hang_scale(tab)
+  tab.click("Melt down the G3 bell")
+  expect tab.texts(css(".hooks kbd")).join("") == "1234567"
+  before = Speaker.play.calls.size
+  tab.press("2")
+  tab.press("8")
+  tab.key_down("1")
+  tab.key_repeat("1")
+  expect rung_since(before) == [2, 0]
+}

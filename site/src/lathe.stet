@@ -49,7 +49,7 @@ pub fn lift() {
   bench.end_stroke()
 }
 
-fn make_pass() {
+pub fn make_pass() {
   if @next_cut is some(cut) and not bench.shave(cut) { @refusal = (bench.bell, @next_cut) }
 }
 

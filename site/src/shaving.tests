@@ -3,7 +3,7 @@ import ./rules/bell { Bell, Brush, Cut }
 import ./rules/samples
 import ./rules/tones
 import ./sound/speaker { Speaker }
-import ./visitor { Ear, arrive, caption, cast, listed, paint_at, pitches_of, press_bell }
+import ./visitor { Ear, arrive, caption, cast, heard, listed, paint_at, pitches_of, press_bell }
 
 with test_tabs, Speaker = Ear {}
 
@@ -121,5 +121,30 @@ test "a tuned bell isn't lost to Draw another, or to a reload" {
   tab.click("Draw another")
   tab.click("Undo")
   tab.reload()
+  expect listed(tab) == pitches_of(shaved_at_waist(1))
+}
+
+test "the keys aim, shave, strike, undo and close the bell" {
+  tab = start_tuning()
+  tab.press_in(css("#bell"), "right")
+  for _ in 0..12 { tab.press("up") }
+  tab.press("enter")
+  tab.press("enter")
+  tab.press("ctrl+z")
+  tab.press("left")
+  tab.press("enter")
+  expect heard().last() == pitches_of(shaved_at_waist(1))
+  expect tab.count(css(".bars")) == 1
+  tab.press("escape")
+  expect tab.count(css(".bars")) == 0
+}
+
+test "a brush that's held when the bell closes doesn't start again when it opens" {
+  tab = start_tuning()
+  tab.point_at(css("#bell"), waist_x, waist_y)
+  tab.pointer_down()
+  tab.press("escape")
+  tab.press_in(css("#tone-prime"), "enter")
+  wait(2s)
   expect listed(tab) == pitches_of(shaved_at_waist(1))
 }

@@ -95,6 +95,11 @@ h2 {
 
 .bell-note { font: 1.05rem/1.3rem var(--font-heading) }
 
+kbd {
+  margin-left: 0.4rem;
+  vertical-align: 2px;
+}
+
 @media (prefers-reduced-motion: no-preference) {
   .rung { animation: swing 1.8s ease-in-out }
 }

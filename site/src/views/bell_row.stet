@@ -3,6 +3,7 @@ import icons { Icon }
 import extra/sortable { Sortable }
 import /site/src/belfry
 import /site/src/bench
+import /site/src/keys
 import /site/src/rules/music { Piece }
 import /site/src/rules/pitch
 import /site/src/rules/row { Hung }
@@ -61,6 +62,9 @@ view HungBell(entry: Hung) {
       <LittleBell bell={entry.bell} largest={@largest}/>
     </span>
     <span class="bell-note">{@note}</span>
+    if belfry.hung.find_where(other => other.id == entry.id) is some(place) {
+      <kbd class="wide-only">{keys.bell_keys[place].upper_ascii()}</kbd>
+    }
   </button>
   <button
     class="ghost icon small"

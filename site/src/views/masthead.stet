@@ -1,8 +1,11 @@
 // The title, and the buttons that are always there.
 import icons { Icon }
 import /site/src/bench
+import ./help { Help }
 
 pub view Masthead() {
+  var shows_help = false
+
   <header>
     <h1>"Draw a Bell, " <em>"Ring It"</em></h1>
     <button
@@ -23,5 +26,14 @@ pub view Masthead() {
     >
       <Icon name={icons.redo_2}/>
     </button>
+    <button
+      class="ghost icon"
+      aria-label="How it works"
+      data-tip="How it works"
+      on.click={@shows_help = true}
+    >
+      <Icon name={icons.info}/>
+    </button>
   </header>
+  if @shows_help { <Help on.close={@shows_help = false}/> }
 }

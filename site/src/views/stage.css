@@ -3,3 +3,5 @@ svg {
   cursor: crosshair;
   touch-action: none;
 }
+
+svg:focus:not(:focus-visible) { outline: none }

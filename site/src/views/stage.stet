@@ -1,9 +1,9 @@
-// The cast bell, and the pointer that works on it.
+// The cast bell, and the pointer and the keys that work on it.
 import /site/src/bench
 import /site/src/lathe
 import /site/src/picture/aiming
 import /site/src/picture/section { Camera, Section }
-import /site/src/rules/bell { Bell }
+import /site/src/rules/bell { Bell, RingIndex, lip }
 import /site/src/rules/striking { Spot }
 import ./caption { Caption }
 import ./highlights { Highlights }
@@ -13,6 +13,7 @@ import ./moving_bell { MovingBell }
 pub view Stage(bell: Bell) {
   var mallet: Spot? = none
   var mallet_x = 0.0
+  var keyed_ring: RingIndex = lip
   live wall = Section(bell, Camera.fitting(bell))
 
   fn follow(event: PointerEvent) {
@@ -43,6 +44,22 @@ pub view Stage(bell: Bell) {
     if not event.touch { put_tools_down() }
   }
 
+  fn move_by_keys(rings: Int, wants_brush: Bool) {
+    @keyed_ring = (@keyed_ring + rings).clamp(0, lip)
+    put_tools_down()
+    if wants_brush and bench.chosen is not none {
+      lathe.aim(@keyed_ring)
+    } else {
+      @mallet = Spot.on_ring(@keyed_ring)
+      @mallet_x = -@wall.outer[@keyed_ring].x
+    }
+  }
+
+  fn use_tool() {
+    if lathe.next_cut is none { return bench.strike(@mallet else Spot.on_ring(@keyed_ring)) }
+    lathe.make_pass()
+  }
+
   fn put_tools_down() {
     @mallet = none
     lathe.aim(none)
@@ -52,13 +69,20 @@ pub view Stage(bell: Bell) {
   <svg
     id="bell"
     viewBox={section.view_box}
-    role="img"
-    aria-label="Your bell"
+    role="application"
+    tabindex="0"
+    aria-label="Your bell. The arrow keys aim, and Enter strikes or shaves."
     on.pointerdown={press(event)}
     on.pointermove={follow(event)}
     on.pointerup={release(event)}
     on.pointercancel={release(event)}
     on.pointerleave={leave(event)}
+    on.keydown.up.prevent={move_by_keys(-1, lathe.next_cut is not none)}
+    on.keydown.down.prevent={move_by_keys(1, lathe.next_cut is not none)}
+    on.keydown.left.prevent={move_by_keys(0, false)}
+    on.keydown.right.prevent={move_by_keys(0, true)}
+    on.keydown.enter={use_tool()}
+    on.keyup={if event.key == "Enter" { lathe.lift() }}
     on.contextmenu={event.prevent_default()}
   >
     <Hanger crown={@wall.outer[0]}/>
