@@ -60,6 +60,7 @@ pub fn Synth.start(edit self, sound: Sound) {
 
 // A new blow stops the last, or a tone would still be heard after a blow at its still point.
 fn Synth.damp(edit self, source: Source) {
+  if source == :bench { @song.breath = 0.0 }
   quickly = @fade_over(0.012)
   for edit wave in @waves {
     if wave.source == source { wave.fade = quickly }
@@ -95,7 +96,7 @@ pub fn Synth.fill(edit self, edit block: [F32]) {
 
   @waves.retain(wave => wave.x.abs() + wave.y.abs() > inaudible)
   @hisses.retain(hiss => hiss.level > inaudible)
-  if @song.breath < inaudible { @song = Song {} }
+  if @song.breath + @song.level < inaudible { @song = Song {} }
 }
 
 fn Wave.next(edit self) -> F64 {

@@ -61,6 +61,14 @@ test "the song is at the latest pitch that was sent" {
   expect strength(heard, 450.0) > 0.05 and strength(heard, 500.0) < 1e-3
 }
 
+test "a blow stops the song, so a tone that was just shaved is silent at its still point too" {
+  var synth = Synth(test_rate)
+  synth.start(:sing(450_000))
+  _ = listen(edit synth, samples: 800)
+  synth.start(one_tone(:bench, 300))
+  expect strength(listen(edit synth), 450.0) < 0.005
+}
+
 test "a tone that's too high to sample is left out" {
   var synth = Synth(test_rate)
   synth.start(one_tone(:bench, 5_000))
