@@ -2,11 +2,10 @@
 import storage
 import widgets/toasts
 import ./bench
-import ./rules/bell { lip }
 import ./rules/music { Piece }
 import ./rules/octave
 import ./rules/row { Hung, Row }
-import ./rules/striking { Spot }
+import ./rules/striking
 import ./rules/tones
 import ./sound/speaker { Speaker }
 
@@ -21,9 +20,10 @@ pub var times_rung = Map<Int, Int>()
 pub var playing: Piece? = none
 
 pub fn ring(entry: Hung) {
+  chord = tones.of(entry.bell)
   @times_rung.get_or_insert(entry.id, 0) += 1
   Speaker.play(:noise(:knock))
-  Speaker.play(:ring(:hung(entry.id), striking.voices(tones.of(entry.bell), Spot.on_ring(lip))))
+  Speaker.play(:ring(:hung(entry.id), striking.voices(chord, striking.sweet_spot(chord))))
 }
 
 pub fn ring_at(place: Int) {

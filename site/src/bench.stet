@@ -3,7 +3,7 @@ import json { Json }
 import storage
 import extra/undo { History }
 import ./picture/ripples { Sounding }
-import ./rules/bell { Bell, Cut, lip }
+import ./rules/bell { Bell, Cut }
 import ./rules/curve { Point }
 import ./rules/founding
 import ./rules/striking { Spot, Voice }
@@ -55,7 +55,7 @@ pub fn cast(stroke: [Point]) {
 
 pub fn finish_casting() {
   @casting_at = none
-  strike(Spot.on_ring(lip))
+  strike(striking.sweet_spot(@chord))
 }
 
 pub fn put(next: Bell?) {

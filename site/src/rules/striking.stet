@@ -1,5 +1,5 @@
 // A blow wakes each tone by as much as that tone moves the place that's hit.
-import ./bell { RingIndex, lip }
+import ./bell { RingIndex, lip, ring_count }
 import ./tones { Tone, full_sway }
 
 pub type Share = Int where 0 <= it <= 2 * full_sway
@@ -57,6 +57,18 @@ pub fn still_points(tone: Tone) -> List<Spot> {
   }
 
   spots
+}
+
+// Where to strike for the most sound that still has the lowest tone in it. That's the lip of an
+// ordinary bell, but one with a narrow waist may only hum higher up.
+pub fn sweet_spot(tones: [Tone]) -> Spot {
+  require not tones.is_empty()
+
+  rings = List.filled_by(ring_count, ring => RingIndex(ring))
+  best = rings.max_by(
+    ring => Int(tones[0].sways[ring]).abs() * tones.sum(tone => Int(tone.sways[ring]).abs())
+  )
+  Spot.on_ring(best else panic("a bell has rings"))
 }
 
 // One tone, as it's handed to the synthesizer.

@@ -1,4 +1,5 @@
-import ./bell { ring_count }
+import ./curve { point }
+import ./founding
 import ./patterns { Pattern }
 import ./samples { cast }
 
@@ -34,4 +35,13 @@ test "a blow at a still point leaves out that tone, and no other" {
 
 test "a blow on the crown wakes nothing" {
   expect voices(tones.of(cast(:church)), Spot.on_ring(0)).is_empty()
+}
+
+test "the sweet spot is a church bell's lip, and wakes the hum of an hourglass too" {
+  expect sweet_spot(tones.of(cast(:church))) == Spot.on_ring(lip)
+  hourglass = tones.of(
+    founding.cast([point(330, 100), point(330, 250), point(30, 330), point(150, 500)]).bell
+  )
+  expect loudness(hourglass[0], Spot.on_ring(lip)) < full_sway / 100
+  expect loudness(hourglass[0], sweet_spot(hourglass)) > full_sway / 2
 }
