@@ -129,3 +129,8 @@ aside p { margin: 0 }
 
   h1 { font-size: 1.35rem }
 }
+
+@media (max-width: 32rem) {
+  .stage text { font-size: 28px }
+  .caption { font-size: 0.92rem }
+}

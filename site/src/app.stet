@@ -19,7 +19,7 @@ view Page() {
     <Masthead/>
     <main>
       <div class="floor">
-        <div class="stage">
+        <div id="stage" class="stage">
           match (bench.bell, bench.casting_at) {
             (none, _) => <Sheet/>
             (some(bell), some(crown_y)) => <Casting bell={bell} crown_y={crown_y}/>

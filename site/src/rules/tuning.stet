@@ -6,6 +6,9 @@ import ./tones { Partial }
 // How many millihertz a cut would add to a tone, or none if it would be refused.
 pub fn shift(bell: Bell, partial: Partial, cut: Cut) -> Int? {
   claim (result is none) == bell.is_pierced_by(cut)
+  claim if bell.shaved(cut) is some(shaved) and result is some(added) {
+    tones.millihertz(bell, partial) + added == tones.millihertz(shaved, partial)
+  }
 
   after = try bell.shaved(cut)
   tones.millihertz(after, partial) - tones.millihertz(bell, partial)

@@ -1,3 +1,4 @@
+import ./pitch
 import ./samples { cast, tube }
 
 test "the best ring is the one with the largest shift, up or down" {
@@ -23,4 +24,26 @@ test "the prime is tuned at the shoulder, and the nominal by the lip" {
 test "a bell that's thin all over gets no advice" {
   expect advise(tube(wall: 1_000), :hum, :coarse).best is none
   expect advise(tube(wall: 1_000), :hum, :fine).best is not none
+}
+
+const octaves = [(Partial.hum, 220_000), (Partial.prime, 440_000), (Partial.nominal, 880_000)]
+
+fn discord(bell: Bell) -> F64 {
+  octaves.sum(
+    ((partial, note)) => pitch.cents_between(note, tones.millihertz(bell, partial)).powi(2)
+  )
+}
+
+test "the church bell can be brought into tune, as the page's help suggests" {
+  var tuned = cast(:church)
+  for _ in 0..80 {
+    passes = List
+      .filled_by(ring_count, ring => Cut { ring, brush: :fine })
+      .filter_map(cut => tuned.shaved(cut))
+    tuned = (passes + [tuned]).min_by(discord) else panic("there's one to choose")
+  }
+
+  for (partial, _) in octaves {
+    expect pitch.of(tones.millihertz(tuned, partial)).is_in_tune()
+  }
 }

@@ -70,7 +70,7 @@ view HungBell(entry: Hung) {
     class="ghost icon small"
     aria-label="Copy the {@note} bell to the bench"
     data-tip="Copy to the bench"
-    on.click={bench.put(entry.bell)}
+    on.click={copy_to_bench(entry)}
   >
     <Icon name={icons.hammer}/>
   </button>
@@ -82,4 +82,10 @@ view HungBell(entry: Hung) {
   >
     <Icon name={icons.flame}/>
   </button>
+}
+
+// On a phone, the bench may have been scrolled out of sight.
+fn copy_to_bench(entry: Hung) {
+  bench.put(entry.bell)
+  Window.scroll_into_view("stage")
 }

@@ -17,8 +17,8 @@ pub view Help(on.close) {
       </p>
       <p>
         "Shaving makes the wall floppier, which lowers a tone, and lighter, which raises it. Which "
-        "wins depends on where you cut. Try bringing the church bell's hum, prime, tierce and "
-        "nominal all into the green."
+        "wins depends on where you cut. Try bringing the church bell's hum, prime and nominal "
+        "into the green, which makes them three A's, an octave apart."
       </p>
       <h2>"Keys"</h2>
       <p>

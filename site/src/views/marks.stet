@@ -10,6 +10,7 @@ import /site/src/rules/tones { Tone, full_sway }
 import ./moving_bell { open_sweep }
 
 const widest_halo = 34.0
+const leftmost_label = -295.0
 
 pub view Hanger(crown: Point) {
   <g class="hanger" transform="translate(0 {crown.y})">
@@ -45,10 +46,11 @@ pub view Motion(wall: Section, tone: Tone) {
   <polygon class="halo" points={svg_points(section.mirrored(wall.outer + @halo.reversed()))}/>
   for i, spot in bench.still_points key i {
     edge = curve.along(wall.outer, spot.position())
+    label_x = max(-edge.x - 52.0, leftmost_label)
     <g class="still">
       <path d={front_arc(wall, spot)}/>
-      <path d="M{-edge.x} {edge.y} l-52 -22"/>
-      <text x={-edge.x - 58.0} y={edge.y - 20.0}>"still point"</text>
+      <path d="M{-edge.x} {edge.y} L{label_x} {edge.y - 22.0}"/>
+      <text x={label_x - 6.0} y={edge.y - 20.0}>"still point"</text>
     </g>
   }
 }

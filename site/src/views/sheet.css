@@ -38,10 +38,10 @@ ellipse { stroke-opacity: 0.3 }
 @media (prefers-reduced-motion: no-preference) {
   .example .ink {
     stroke-dasharray: 1 2;
-    animation: write 5s linear infinite;
+    animation: write 5s linear 6;
   }
 
-  .example ellipse { animation: kindle 5s infinite }
+  .example ellipse { animation: kindle 5s 6 }
 }
 
 @keyframes write {

@@ -89,7 +89,11 @@ pub view Stage(bell: Bell) {
     if bench.chosen_tone is some(tone) { <Motion wall={@wall} tone={tone}/> }
     if lathe.advice is some(advice) { <Highlights wall={@wall} advice={advice}/> }
     if lathe.next_cut is some(cut) { <BrushHead wall={@wall} ring={cut.ring}/> }
-    if @mallet is some(spot) { <Mallet wall={@wall} spot={spot} x={@mallet_x}/> }
+    if @mallet is some(spot) {
+      <Mallet wall={@wall} spot={spot} x={@mallet_x}/>
+    } else if bench.last_blow is some(spot) and bench.still_points.has(spot) {
+      <Mallet wall={@wall} spot={spot} x={-0.6 * @wall.outer[spot.ring].x}/>
+    }
   </svg>
   <Caption bell={bell}/>
 }
