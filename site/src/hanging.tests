@@ -78,6 +78,8 @@ test "two scales fill the row, which then takes no more until there's room" {
   tab = arrive()
   hang_scale(tab)
   expect notes(tab) == "F3 G3 A3 B♭3 C4 D4 E4 F4"
+  heights = tab.bounding_boxes(css(".hooks polygon:nth-of-type(12)")).map(box => box.height)
+  expect heights[0] > 1.4 * heights[7]
   hang_scale(tab)
   cast(tab)
   expect tab.is_disabled("Hang it up")

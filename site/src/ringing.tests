@@ -1,7 +1,7 @@
-import test_tabs { css, wait }
+import test_tabs { becomes_true, css, wait }
 import ./rules/tones { Partial }
 import ./sound/speaker { Speaker }
-import ./visitor { Ear, arrive, cast, draw, heard, press_bell }
+import ./visitor { Ear, arrive, cast, draw, heard, paint_at, press_bell }
 
 with test_tabs, Speaker = Ear {}
 
@@ -100,4 +100,38 @@ test "a casting that's undone halfway never rings" {
   tab.click("Undo")
   wait(4s)
   expect tab.count(css("#sheet")) == 1 and heard().is_empty()
+}
+
+test "a needle leans the way that its tone is out, and only a close one is green" {
+  tab = arrive()
+  cast(tab, pattern: "Bowl")
+  expect tab.texts(css(".in-tune .cents")) == ["+5¢"]
+
+  // The hum is 41 cents sharp, on a gauge that goes from -50 to 50.
+  gauge = tab.bounding_box(css("#tone-hum .gauge"))
+  needle = tab.bounding_box(css("#tone-hum .gauge i"))
+  expect ((needle.x + needle.width / 2.0 - gauge.x) / gauge.width).is_near(0.91, 0.01)
+}
+
+test "the still point button takes a tone's two still points in turn" {
+  tab = arrive()
+  cast(tab)
+  tab.click(css("#tone-undeciem"))
+  blows = List.filled_by(3, _ => {
+    tab.click("Strike its still point")
+    expect tab.texts(css(".tone:has(.silent) .name")) == ["Undeciem"]
+    tab.texts(css(".level"))
+  })
+
+  expect blows[0] != blows[1] and blows[0] == blows[2]
+}
+
+test "a ringing bell swells past its outline, and then comes to rest" {
+  tab = arrive()
+  cast(tab)
+  tab.set_frame_rate(10)
+  tab.click(css("#tone-prime"))
+  expect becomes_true(1s, () => paint_at(tab, -142.0, 242.0).a == 255)
+  wait(4s)
+  expect paint_at(tab, -142.0, 242.0).a == 0
 }

@@ -35,7 +35,8 @@ test "the highlight is at the shoulder for the prime, and at the lip for the nom
   tab = start_tuning()
   tab.click(css("#tone-prime"))
   wait(4s)
-  expect best_y(tab) < 220.0 and tab.count(css(".bars .raises")) > 0
+  expect best_y(tab) < 220.0
+  expect tab.count(css(".best.raises")) == 0 and tab.count(css(".bars .raises:last-child")) == 1
   expect paint_at(tab, 50.0, 170.0).b > 100 and paint_at(tab, 50.0, 450.0).b < 50
 
   tab.click(css("#tone-nominal"))

@@ -86,6 +86,6 @@ view HungBell(entry: Hung) {
 
 // On a phone, the bench may have been scrolled out of sight.
 fn copy_to_bench(entry: Hung) {
-  bench.put(entry.bell)
+  bench.put(copy entry.bell)
   Window.scroll_into_view("stage")
 }
