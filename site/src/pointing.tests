@@ -1,0 +1,86 @@
+// Where the brush goes, for a pointer on the inside of the open bell.
+import test_tabs { BrowserTab, css, wait }
+import ./rules/bell { Bell, Cut }
+import ./rules/patterns { Pattern }
+import ./rules/samples
+import ./rules/tones { Partial }
+import ./sound/speaker { Speaker }
+import ./visitor { Ear, arrive, caption, cast, listed, pitches_of }
+
+with test_tabs, Speaker = Ear {}
+
+fn open_bell(pattern: Pattern, partial: Partial) -> BrowserTab {
+  tab = arrive()
+  tab.set_reduced_motion(true)
+  cast(tab, pattern: pattern.label)
+  tab.click(css("#tone-{partial.name}"))
+  tab
+}
+
+fn caption_at(tab: BrowserTab, x: F64, y: F64) -> Text {
+  tab.point_at(css("#bell"), x, y)
+  caption(tab)
+}
+
+fn caption_at_best_bar(tab: BrowserTab) -> Text {
+  foot =
+    ["x1", "y1"].map(name => tab.attribute(css(".best"), name)?.to_float() else panic("no bar"))
+  caption_at(tab, foot[0], foot[1])
+}
+
+fn bowl_after(passes: Int, cut: Cut) -> Bell {
+  var bowl = samples.cast(:bowl)
+  for _ in 0..passes { bowl = bowl.shaved(cut) else panic("refused") }
+  bowl
+}
+
+test "the whole of the bowl's blue band is one ring" {
+  tab = open_bell(:bowl, :nominal)
+  for (x, y) in [(25.0, 352.0), (74.0, 354.0), (124.0, 358.0), (198.0, 369.0)] {
+    expect caption_at(tab, x, y) == "The wall is 48.1 mm here. A pass moves the nominal −2.3¢."
+  }
+}
+
+test "the church bell's band is the same ring as its longest bar" {
+  tab = open_bell(:church, :nominal)
+  most = "The wall is 61.2 mm here. A pass moves the nominal −2.7¢."
+  expect caption_at_best_bar(tab) == most
+  expect caption_at(tab, 18.0, 451.0) == most
+  expect caption_at(tab, 91.0, 455.0) == most
+}
+
+test "the brush finds the lily's narrow band" {
+  tab = open_bell(:lily, :nominal)
+  expect caption_at(tab, 49.0, 478.0) == "The wall is 35.7 mm here. A pass moves the nominal −4.9¢."
+}
+
+test "the brush finds the bands under the bowl's dome" {
+  tab = open_bell(:bowl, :hum)
+  expect caption_at(tab, 46.0, 192.0) == "The wall is 34.4 mm here. A pass moves the hum −1.0¢."
+  tab.click(css("#tone-prime"))
+  expect caption_at(tab, 118.0, 276.0) == "The wall is 35.2 mm here. A pass moves the prime −0.9¢."
+}
+
+test "a tap on the band shaves its ring on a phone" {
+  tab = open_bell(:bowl, :nominal)
+  tab.resize(390, 800)
+  tierce_and_nominal = css("#tone-tierce .hertz, #tone-nominal .hertz")
+  tab.finger_down(css("#bell"), 25.0, 352.0)
+  tab.finger_up()
+  expect tab.texts(tierce_and_nominal) == ["511.4 Hz", "912.3 Hz"]
+  tab.click("Undo")
+  expect tab.texts(tierce_and_nominal) == ["511.9 Hz", "913.5 Hz"]
+}
+
+test "a brush that's held on the band shaves that ring until it's refused" {
+  tab = open_bell(:bowl, :nominal)
+  tab.click("Coarse")
+  tab.point_at(css("#bell"), 25.0, 352.0)
+  tab.pointer_down()
+  wait(5s)
+  expect caption(tab) == "Refused: that cut would pierce the wall."
+  tab.pointer_up()
+  expect caption(tab) == "Refused: that cut would pierce the wall."
+  expect tab.texts(css("#tone-hum .hertz, #tone-nominal .hertz")) == ["160.3 Hz", "602.2 Hz"]
+  expect listed(tab) == pitches_of(bowl_after(32, Cut { ring: 29, brush: :coarse }))
+}
