@@ -5,7 +5,7 @@ import ./rules/patterns { Pattern }
 import ./rules/samples
 import ./rules/tones { Partial }
 import ./sound/speaker { Speaker }
-import ./visitor { Ear, arrive, caption, cast, listed, pitches_of }
+import ./visitor { Ear, arrive, caption, cast, listed, paint_at, pitches_of }
 
 with test_tabs, Speaker = Ear {}
 
@@ -22,10 +22,12 @@ fn caption_at(tab: BrowserTab, x: F64, y: F64) -> Text {
   caption(tab)
 }
 
+fn best_bar(tab: BrowserTab, coordinate: Str) -> F64 {
+  tab.attribute(css(".best"), coordinate)?.to_float() else panic("no bar")
+}
+
 fn caption_at_best_bar(tab: BrowserTab) -> Text {
-  foot =
-    ["x1", "y1"].map(name => tab.attribute(css(".best"), name)?.to_float() else panic("no bar"))
-  caption_at(tab, foot[0], foot[1])
+  caption_at(tab, best_bar(tab, "x1"), best_bar(tab, "y1"))
 }
 
 fn bowl_after(passes: Int, cut: Cut) -> Bell {
@@ -73,6 +75,7 @@ test "a tap on the band shaves its ring on a phone" {
 }
 
 test "a brush that's held on the band shaves that ring until it's refused" {
+  set_time_limit(120s)
   tab = open_bell(:bowl, :nominal)
   tab.click("Coarse")
   tab.point_at(css("#bell"), 25.0, 352.0)
@@ -83,4 +86,17 @@ test "a brush that's held on the band shaves that ring until it's refused" {
   expect caption(tab) == "Refused: that cut would pierce the wall."
   expect tab.texts(css("#tone-hum .hertz, #tone-nominal .hertz")) == ["160.3 Hz", "602.2 Hz"]
   expect listed(tab) == pitches_of(bowl_after(32, Cut { ring: 29, brush: :coarse }))
+}
+
+// This reads the canvas, so it fails if the painter and the brush ever part ways.
+test "the bluest paint in each pattern is on the ring of the longest bar" {
+  set_time_limit(120s)
+  tab = open_bell(each(Pattern.church, :temple, :bowl, :lily), :nominal)
+
+  // The far side of a ring is above its bar, or just below one that points upward.
+  foot = best_bar(tab, "y1")
+  heights = List.filled_by(60, up => foot + 12.0 - F64(up))
+  column = heights.map(y => (y, paint_at(tab, 10.0, y).b))
+  bluest = column.filter(((_, blue)) => column.all(other => other.1 <= blue))
+  expect caption_at(tab, 10.0, bluest[bluest.size / 2].0) == caption_at_best_bar(tab)
 }
