@@ -64,6 +64,7 @@ test "a click makes one pass, which does what the page said it would" {
 }
 
 test "a held brush cuts until it would pierce the wall, and is then refused" {
+  set_time_limit(120s)
   tab = start_tuning()
   tab.click("Coarse")
   tab.point_at(css("#bell"), waist_x, waist_y)

@@ -3,6 +3,7 @@ import /site/src/rules/bell { RingIndex, lip }
 import /site/src/rules/curve { Point, point }
 import /site/src/rules/striking { Spot }
 import ./section { Section, tilt }
+import ./solid { Solid }
 
 const spots_per_ring = 8
 const mallet_reach = 36.0
@@ -30,12 +31,17 @@ pub fn spot_under(wall: Section, pointer: Point, still_points: [Spot] = []) -> S
   nearest(wall, spots + [Spot.on_ring(lip)], pointer, mallet_reach)
 }
 
-// The ring for the brush, from anywhere in the bell's open half, or just outside it.
+// The ring for the brush, from anywhere in the bell's open half, or just outside it. On the inside
+// it's the ring that's painted there, and elsewhere it's the nearest one on the cut edge.
 pub fn ring_under(wall: Section, pointer: Point) -> RingIndex? {
+  if pointer.x <= 0.0 { return none }
+  painted = Solid { wall }.ring_inside_at(pointer)
+  if painted is not none { return painted }
+
   gaps = wall.outer.map(place => (place - pointer).length())
   ring = try gaps.find(try gaps.min())
   is_inside = pointer.x <= wall.outer[ring].x and wall.outer[0].y <= pointer.y <= wall.outer[lip].y
-  if pointer.x > 0.0 and (is_inside or gaps[ring] <= brush_reach) { ring } else { none }
+  if is_inside or gaps[ring] <= brush_reach { ring } else { none }
 }
 
 fn nearest(wall: Section, spots: [Spot], pointer: Point, reach: F64) -> Spot? {

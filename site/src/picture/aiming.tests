@@ -21,7 +21,10 @@ test "a still point draws the mallet only when it's close" {
 }
 
 test "the brush finds a ring from inside the right half, but not from the left or from afar" {
-  expect ring_under(tube_wall(), point(5.0, 203.0)) == 10
+  // By the axis, the far side of a ring is 23 higher than its cut edge.
+  expect ring_under(tube_wall(), point(5.0, 203.0)) == 12
+  expect ring_under(tube_wall(), point(5.0, 177.0)) == 10
+  expect ring_under(tube_wall(), point(140.0, 203.0)) == 10
   expect ring_under(tube_wall(), point(200.0, 207.0)) == 11
   expect ring_under(tube_wall(), point(-5.0, 203.0)) is none
   expect ring_under(tube_wall(), point(230.0, 203.0)) is none

@@ -2,7 +2,7 @@
 // right of the picture, by way of the back.
 import browser
 import math { pi, tau }
-import /site/src/rules/bell { lip, ring_count }
+import /site/src/rules/bell { RingIndex, lip, ring_count }
 import /site/src/rules/curve { Point, point }
 import ./light { Material }
 import ./ripples { Ripple }
@@ -44,6 +44,25 @@ pub fn Solid.paint(self, pen: CanvasRenderingContext2D) {
   if @swept.cos() < 0.0 { @paint_cut(pen, outside + inside.reversed(), @swept) }
 }
 
+// The ring that `paint` leaves showing at a place on the inside of an open bell, right of the axis.
+// It's none on the cut edge, and wherever the inside isn't.
+pub fn Solid.ring_inside_at(self, place: Point) -> RingIndex? {
+  (outside, inside) = (slices(@wall.outer), slices(@wall.inner))
+  if curve.encloses(@profile(outside + inside.reversed(), 0.0), place) { return none }
+  if @far_ring_at(inside, place) is some(ring) { return ring }
+
+  // Under a lip that turns inward, the outer face shows past the end of the inner one. It also
+  // shows beside the hanger, but that's the crown, and not the inside.
+  if place.y < @wall.inner[0].y { none } else { @far_ring_at(outside, place) }
+}
+
+// Where bands overlap, the one that's nearest the crown is painted on top.
+fn Solid.far_ring_at(self, face: [Slice], place: Point) -> RingIndex? {
+  if not curve.encloses(@opening(face), place) { return none }
+  top = try @bands(face, 0.0, pi).find_where(band => curve.encloses(band, place))
+  (top + slices_per_ring / 2) / slices_per_ring
+}
+
 fn Solid.paint_hollow(self, pen: CanvasRenderingContext2D, inside: [Slice]) {
   colors = inside.map(slice => {
     material = @material.in_shadow().highlighted(curve.value_at(@highlights, slice.position))
@@ -51,10 +70,7 @@ fn Solid.paint_hollow(self, pen: CanvasRenderingContext2D, inside: [Slice]) {
   })
 
   pen.save()
-  trace_outline(
-    pen,
-    inside.map(slice => @turned(slice, 0.0)) + inside.reversed().map(slice => @turned(slice, pi)),
-  )
+  trace_outline(pen, @opening(inside))
   pen.clip()
   @paint_bands(pen, inside, colors, 0.0, min(@swept, pi))
   pen.restore()
@@ -62,7 +78,7 @@ fn Solid.paint_hollow(self, pen: CanvasRenderingContext2D, inside: [Slice]) {
 
 fn Solid.paint_cut(self, pen: CanvasRenderingContext2D, edge: [Slice], angle: F64) {
   pen.fill_style = (@material.where_cut() * (0.4 + 0.6 * angle.cos().abs())).css()
-  trace_outline(pen, edge.map(slice => @turned(slice, angle)))
+  trace_outline(pen, @profile(edge, angle))
   pen.fill()
 }
 
@@ -85,8 +101,7 @@ fn with_wires(take face: List<Slice>) -> List<Slice> {
   face
 }
 
-// The view is from above, so painting upward lets each band hide what it should. A band reaches
-// under the next one, which leaves no seam between them.
+// The view is from above, so painting upward lets each band hide what it should.
 fn Solid.paint_bands(
   self,
   pen: CanvasRenderingContext2D,
@@ -95,14 +110,29 @@ fn Solid.paint_bands(
   from: F64,
   to: F64,
 ) {
+  for i, band in reverse @bands(face, from, to) {
+    pen.fill_style = colors[i]
+    trace_outline(pen, band)
+    pen.fill()
+  }
+}
+
+// The outline of the band below each slice. A band reaches under the one above, which leaves no
+// seam between them.
+fn Solid.bands(self, face: [Slice], from: F64, to: F64) -> List<List<Point>> {
   steps = ((to - from) * 9.0).ceil().to_int_clamped(1, 60)
   angles = List.filled_by(steps + 1, i => curve.mix(from, to, F64(i) / F64(steps)))
   arcs = face.map(slice => angles.map(angle => @turned(slice, angle)))
-  for i in reverse 0..face.size - 1 {
-    pen.fill_style = colors[i]
-    trace_outline(pen, arcs[i + 1] + arcs[max(i - 1, 0)].reversed())
-    pen.fill()
-  }
+  List.filled_by(face.size - 1, i => arcs[i + 1] + arcs[max(i - 1, 0)].reversed())
+}
+
+// The outline of a face that's cut down the middle, through which its far side is seen.
+fn Solid.opening(self, face: [Slice]) -> List<Point> {
+  @profile(face, 0.0) + @profile(face, pi).reversed()
+}
+
+fn Solid.profile(self, face: [Slice], angle: F64) -> List<Point> {
+  face.map(slice => @turned(slice, angle))
 }
 
 fn Solid.turned(self, slice: Slice, angle: F64) -> Point {

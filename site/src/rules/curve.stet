@@ -72,3 +72,18 @@ pub fn along(line: [Point], position: F64) -> Point {
 
 expect along([point(0, 0), point(4, 1), point(0, 2)], 1.0) == point(4, 1)
 expect along([point(0, 0), point(4, 1), point(0, 2)], 0.5) == point(2.5, 0.5)
+
+// Whether a closed outline winds round a place, which is how a canvas decides what to fill.
+pub fn encloses(outline: [Point], place: Point) -> Bool {
+  var turns = 0
+  for i, from in outline {
+    to = outline[(i + 1) % outline.size]
+    if from.y <= place.y < to.y and (to - from).cross(place - from) > 0.0 { turns += 1 }
+    if to.y <= place.y < from.y and (to - from).cross(place - from) < 0.0 { turns -= 1 }
+  }
+
+  turns != 0
+}
+
+expect encloses([point(0, 0), point(4, 1), point(0, 2)], point(1, 1))
+expect not encloses([point(0, 0), point(4, 1), point(0, 2)], point(-1, 1))
