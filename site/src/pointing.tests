@@ -9,11 +9,24 @@ import ./visitor { Ear, arrive, caption, cast, listed, paint_at, pitches_of }
 
 with test_tabs, Speaker = Ear {}
 
+// The middle of the band for the bowl's hum.
+const dome_x = 46.0
+const dome_y = 192.0
+const dome_cut = Cut { ring: 11, brush: :coarse }
+
 fn open_bell(pattern: Pattern, partial: Partial) -> BrowserTab {
   tab = arrive()
   tab.set_reduced_motion(true)
   cast(tab, pattern: pattern.label)
   tab.click(css("#tone-{partial.name}"))
+  tab
+}
+
+fn hold_under_dome() -> BrowserTab {
+  tab = open_bell(:bowl, :hum)
+  tab.click("Coarse")
+  tab.point_at(css("#bell"), dome_x, dome_y)
+  tab.pointer_down()
   tab
 }
 
@@ -86,6 +99,45 @@ test "a brush that's held on the band shaves that ring until it's refused" {
   expect caption(tab) == "Refused: that cut would pierce the wall."
   expect tab.texts(css("#tone-hum .hertz, #tone-nominal .hertz")) == ["160.3 Hz", "602.2 Hz"]
   expect listed(tab) == pitches_of(bowl_after(32, Cut { ring: 29, brush: :coarse }))
+}
+
+// As the dome thins, other rings' paint slides under the pointer.
+test "a mouse that trembles stays on its ring while the wall thins" {
+  set_time_limit(120s)
+  tab = hold_under_dome()
+  for step in 0..10 {
+    wait(200ms)
+    tab.point_at(css("#bell"), dome_x, dome_y + F64(step % 2))
+  }
+
+  tab.pointer_up()
+  expect listed(tab) == pitches_of(bowl_after(20, dome_cut))
+}
+
+test "so does a finger, even while another one lands" {
+  set_time_limit(120s)
+  tab = open_bell(:bowl, :hum)
+  tab.resize(390, 800)
+  tab.click("Coarse")
+  tab.finger_down(css("#bell"), dome_x, dome_y)
+  tab.finger_down(css("#bell"), 25.0, 352.0, finger: 2)
+  for step in 0..10 {
+    wait(300ms)
+    tab.finger_move(css("#bell"), dome_x, dome_y + 4.0 * F64(step % 2))
+  }
+
+  tab.finger_up()
+  expect listed(tab) == pitches_of(bowl_after(22, dome_cut))
+}
+
+test "a held brush follows a slow drag to another ring" {
+  tab = open_bell(:bowl, :nominal)
+  tab.point_at(css("#bell"), 25.0, 302.0)
+  tab.pointer_down()
+  for y in 303..=352 { tab.point_at(css("#bell"), 25.0, F64(y)) }
+  expect caption(tab) == "The wall is 48.1 mm here. A pass moves the nominal −2.3¢."
+  wait(350ms)
+  expect caption(tab).starts_with("The wall is 47.9 mm here.")
 }
 
 // This reads the canvas, so it fails if the painter and the brush ever part ways.

@@ -4,24 +4,38 @@ import /site/src/lathe
 import /site/src/picture/aiming
 import /site/src/picture/section { Camera, Section }
 import /site/src/rules/bell { Bell, RingIndex, lip }
+import /site/src/rules/curve { Point }
 import /site/src/rules/striking { Spot }
 import ./caption { Caption }
 import ./highlights { Highlights }
 import ./marks { BrushHead, Hanger, Mallet, Motion }
 import ./moving_bell { MovingBell }
 
+// A hand that's held still wanders by up to this many of the screen's pixels.
+const tremor = 3.0
+
 pub view Stage(bell: Bell) {
   var mallet: Spot? = none
   var mallet_x = 0.0
   var keyed_ring: RingIndex = lip
+
+  // Where the pointer was when it put the brush on its ring.
+  var aimed_from: Point? = none
   live wall = Section(bell, Camera.fitting(bell))
 
   fn follow(event: PointerEvent) {
     if lathe.held_by is some(id) and id != event.id { return }
     pointer = section.under_pointer(event)
+
+    // As the wall thins, other rings slide under the pointer, so a tremor mustn't aim again.
+    if lathe.held_by is not none and @aimed_from is some(start) {
+      if (pointer - start).length() * event.width / section.stage_width <= tremor { return }
+    }
+
     put_tools_down()
     if lathe.held_by is not none or (bench.chosen is not none and pointer.x > 0.0) {
       lathe.aim(aiming.ring_under(@wall, pointer))
+      @aimed_from = pointer
     } else {
       @mallet = aiming.spot_under(@wall, pointer, still_points: bench.still_points)
       @mallet_x = pointer.x
@@ -62,6 +76,7 @@ pub view Stage(bell: Bell) {
 
   fn put_tools_down() {
     @mallet = none
+    @aimed_from = none
     lathe.aim(none)
   }
 
