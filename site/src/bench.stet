@@ -21,7 +21,7 @@ pub var bell: Bell? = @kept.value.bell
 pub var history = History<Bell?>.new(max_steps: 200)
 
 // All the passes of one press of the brush are one step to undo.
-var is_mid_stroke = false
+pub var is_mid_stroke = false
 
 // While the bell is still in its mold, this is where on the sheet its crown was drawn.
 pub var casting_at: F64? = none

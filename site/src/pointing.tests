@@ -1,7 +1,11 @@
 // Where the brush goes, for a pointer on the inside of the open bell.
 import test_tabs { BrowserTab, css, wait }
+import ./picture/aiming
+import ./picture/section { Camera, Section }
 import ./rules/bell { Bell, Cut }
+import ./rules/curve { point }
 import ./rules/patterns { Pattern }
+import ./rules/pitch
 import ./rules/samples
 import ./rules/tones { Partial }
 import ./sound/speaker { Speaker }
@@ -47,6 +51,26 @@ fn bowl_after(passes: Int, cut: Cut) -> Bell {
   var bowl = samples.cast(:bowl)
   for _ in 0..passes { bowl = bowl.shaved(cut) else panic("refused") }
   bowl
+}
+
+fn cut_under_dome(bell: Bell) -> Cut {
+  ring = aiming.ring_under(Section(bell, Camera.fitting(bell)), point(dome_x, dome_y))
+  Cut { ring: ring else panic("no ring"), brush: :coarse }
+}
+
+// The brush's picture, the caption and the "Next pass" column all have to be about this cut.
+fn expect_shown(tab: BrowserTab, bell: Bell, cut: Cut) {
+  tip = Section(bell, Camera.fitting(bell)).inner[cut.ring]
+  expect tab.attribute(css(".brush"), "transform")?.starts_with("translate({tip.x} {tip.y})")
+    == true
+  thickness = (F64(bell.rings[cut.ring].wall) / 1000.0).to_fixed(1)
+  expect caption(tab).starts_with("The wall is {thickness} mm here.")
+  after = bell.shaved(cut) else panic("refused")
+  shifts = tones.of(bell).map(tone => {
+    pitch.cents_between(tone.millihertz, tones.millihertz(after, tone.partial))
+  })
+
+  expect tab.texts(css(".forecast")) == shifts.map(cents => pitch.signed(cents, places: 1))
 }
 
 test "the whole of the bowl's blue band is one ring" {
@@ -138,6 +162,55 @@ test "a held brush follows a slow drag to another ring" {
   expect caption(tab) == "The wall is 48.1 mm here. A pass moves the nominal −2.3¢."
   wait(350ms)
   expect caption(tab).starts_with("The wall is 47.9 mm here.")
+}
+
+test "a brush that's let go moves to the ring that's now under it, and the next pass is there" {
+  set_time_limit(120s)
+  tab = hold_under_dome()
+  wait(1s)
+  tab.pointer_up()
+  worn = bowl_after(9, dome_cut)
+  next = cut_under_dome(worn)
+  expect next != dome_cut
+  expect_shown(tab, worn, next)
+  tab.pointer_down()
+  tab.pointer_up()
+  expect listed(tab) == worn.shaved(next).map(pitches_of)
+
+  // Undo moves the wall too, and the mouse still hasn't moved.
+  for _ in 0..2 { tab.press("ctrl+z") }
+  expect_shown(tab, samples.cast(:bowl), dome_cut)
+}
+
+test "a refused brush stays where it is, and is refused again, until the pointer moves" {
+  set_time_limit(120s)
+  tab = hold_under_dome()
+  wait(3s)
+  tab.pointer_up()
+  worn = bowl_after(22, dome_cut)
+  expect caption(tab) == "Refused: that cut would pierce the wall."
+  tab.pointer_down()
+  tab.pointer_up()
+  expect listed(tab) == pitches_of(worn)
+  tab.point_at(css("#bell"), dome_x, dome_y + 10.0)
+  tab.point_at(css("#bell"), dome_x, dome_y)
+  expect_shown(tab, worn, cut_under_dome(worn))
+}
+
+test "a resting mouse doesn't move the brush while Enter is held, or once the arrows have it" {
+  set_time_limit(120s)
+  tab = hold_under_dome()
+  tab.pointer_up()
+  tab.press("ctrl+z")
+  tab.key_down("enter")
+  for _ in 0..8 { tab.key_repeat("enter") }
+  tab.key_up("enter")
+  tab.press("up")
+  tab.press("enter")
+  by_lip = Cut { ring: 31, brush: :coarse }
+  worn = bowl_after(9, dome_cut).shaved(by_lip) else panic("refused")
+  expect listed(tab) == pitches_of(worn)
+  expect_shown(tab, worn, by_lip)
 }
 
 // This reads the canvas, so it fails if the painter and the brush ever part ways.

@@ -14,28 +14,42 @@ import ./moving_bell { MovingBell }
 // A hand that's held still wanders by up to this many of the screen's pixels.
 const tremor = 3.0
 
+// Where the pointer is, and where it was when it put the brush on its ring.
+data Hand { place: Point, aimed_from: Point }
+
 pub view Stage(bell: Bell) {
   var mallet: Spot? = none
   var mallet_x = 0.0
   var keyed_ring: RingIndex = lip
 
-  // Where the pointer was when it put the brush on its ring.
-  var aimed_from: Point? = none
+  // It's none unless the pointer has the brush.
+  var hand: Hand? = none
   live wall = Section(bell, Camera.fitting(bell))
+
+  // Shaving and Undo move the inside, so another ring may come to be under a resting pointer.
+  task follow_wall {
+    run while not lathe.is_planted
+    restart on @wall
+
+    if lathe.next_cut is not none and @hand is some(hand) { aim_brush(hand.place) }
+  }
+
+  fn aim_brush(pointer: Point) {
+    @hand = Hand { place: pointer, aimed_from: pointer }
+    lathe.aim(aiming.ring_under(@wall, pointer))
+  }
 
   fn follow(event: PointerEvent) {
     if lathe.held_by is some(id) and id != event.id { return }
     pointer = section.under_pointer(event)
-
-    // As the wall thins, other rings slide under the pointer, so a tremor mustn't aim again.
-    if lathe.held_by is not none and @aimed_from is some(start) {
+    if lathe.is_planted and @hand?.aimed_from is some(start) {
+      @hand = Hand { place: pointer, aimed_from: start }
       if (pointer - start).length() * event.width / section.stage_width <= tremor { return }
     }
 
     put_tools_down()
     if lathe.held_by is not none or (bench.chosen is not none and pointer.x > 0.0) {
-      lathe.aim(aiming.ring_under(@wall, pointer))
-      @aimed_from = pointer
+      aim_brush(pointer)
     } else {
       @mallet = aiming.spot_under(@wall, pointer, still_points: bench.still_points)
       @mallet_x = pointer.x
@@ -76,7 +90,7 @@ pub view Stage(bell: Bell) {
 
   fn put_tools_down() {
     @mallet = none
-    @aimed_from = none
+    @hand = none
     lathe.aim(none)
   }
 
