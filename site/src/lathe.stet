@@ -29,7 +29,7 @@ pub live next_cut: Cut? = if bench.chosen is none {
 // A refusal shows for as long as it's about this bell and this cut.
 pub live was_refused = @refusal == some((bench.bell, @next_cut))
 
-// While it's cutting or has just been refused, the brush keeps its ring, however the wall has moved.
+// While it's cutting or has just been refused, the brush keeps its ring as the wall moves.
 pub live is_planted = @held_by is not none or bench.is_mid_stroke or @was_refused
 
 // How many cents the next pass would move a tone, or none if it would be refused.
