@@ -28,6 +28,8 @@ pub fn Row.hang(edit self, bells: [Bell]) -> Bool {
     @hung.map(entry => entry.bell) == (old @hung).map(entry => entry.bell) + bells
   }
 
+  claim @hung.size >= old @hung.size and @hung[..old @hung.size] == old @hung
+
   if bells.size > @free_hooks() { return false }
   first_id = @next_id
   @next_id += bells.size
@@ -37,6 +39,14 @@ pub fn Row.hang(edit self, bells: [Bell]) -> Bool {
 
 // Returns the bell and the place that it had, or none if it has already gone.
 pub fn Row.take_down(edit self, id: Int) -> (Bell, Size)? {
+  claim (result is none) == (every entry in old @hung { entry.id != id })
+  claim if result is some((bell, place)) {
+    (old @hung).get(place) == Hung { id, bell } and @hung == without(old @hung, place)
+  } else {
+    identical(self, old self)
+  }
+
+  // That bell has gone, and no other has.
   claim every entry in @hung { entry.id != id }
   claim every entry in old @hung { entry.id == id or @hung.has(entry) }
 
@@ -44,17 +54,40 @@ pub fn Row.take_down(edit self, id: Int) -> (Bell, Size)? {
   (@hung.remove(place).bell, place)
 }
 
-// Returns false if the row has filled up meanwhile.
+// Returns false if the row has filled up meanwhile. If it has grown too short, the bell goes last.
 pub fn Row.put_back(edit self, bell: Bell, place: Size) -> Bool {
+  spec hook = min(place, old @hung.size)
+  claim result == (old @hung.size < hooks)
+  claim if result {
+    @hung.get(hook)?.bell == bell and without(@hung, hook) == old @hung
+  } else {
+    identical(self, old self)
+  }
+
   if not @hang([bell]) { return false }
   @move(@next_id - 1, place)
   true
 }
 
+// A place past the end means the last. The other bells keep their order.
 pub fn Row.move(edit self, id: Int, place: Size) {
+  spec hook = min(place, old @hung.size - 1)
   claim is_permutation(@hung, old @hung)
+  claim every start, entry in old @hung {
+    if entry.id == id {
+      @hung[hook] == entry and without(@hung, hook) == without(old @hung, start)
+    }
+  }
+
+  claim identical(self, old self) or any entry in old @hung { entry.id == id }
 
   from = @hung.find_where(entry => entry.id == id) else return
   moved = @hung.remove(from)
   @hung.insert(min(place, @hung.size), moved)
+}
+
+spec fn without(hung: [Hung], place: Int) -> [Hung] {
+  require 0 <= place < hung.size
+
+  hung[..place] + hung[place + 1..]
 }

@@ -20,3 +20,16 @@ test "a bell can be moved, taken down just once, and put back in its place" {
   expect row.take_down(2) is none and walls(row) == [2, 1]
   expect row.put_back(taken, place) and walls(row) == [2, 3, 1]
 }
+
+test "a place past the end of the row means the last" {
+  var row = Row()
+  expect row.hang(tubes(3))
+  row.move(0, 9)
+  expect row.put_back(tube(wall: 4), 9) and walls(row) == [2, 3, 1, 4]
+}
+
+test "a bell isn't put back in a full row" {
+  var row = Row()
+  expect row.hang(tubes(16))
+  expect not row.put_back(tube(), 0) and row.hung.map(entry => entry.bell) == tubes(16)
+}
