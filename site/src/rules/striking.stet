@@ -31,6 +31,12 @@ spec fn is_still(tone: Tone, spot: Spot) -> Bool {
 pub fn loudness(tone: Tone, spot: Spot) -> Int {
   claim 0 <= result <= full_sway
   claim (result == 0) == is_still(tone, spot)
+  claim never panics
+
+  // It's how far the wall moves there, rounded up.
+  spec above = tone.sways[spot.ring]
+  spec moved = (above * spot.whole + (tone.sways[spot.ring + 1] - above) * spot.part).abs()
+  claim (result - 1) * spot.whole < moved <= result * spot.whole
 
   from_above: Int = tone.sways[spot.ring] * (spot.whole - spot.part)
   from_below: Int = tone.sways[spot.ring + 1] * spot.part
@@ -76,6 +82,12 @@ pub data Voice { millihertz: Int, loudness: Int }
 
 // All that sounds after a blow.
 pub fn voices(tones: [Tone], spot: Spot) -> List<Voice> {
+  // Each tone that moves there has one voice, at its own pitch and loudness, and there's no other.
+  claim result == tones
+    .filter(tone => not is_still(tone, spot))
+    .map(tone => Voice { millihertz: tone.millihertz, loudness: loudness(tone, spot) })
+
+  claim every voice in result { 0 < voice.loudness <= full_sway }
   claim every voice in result {
     any tone in tones {
       voice.millihertz == tone.millihertz and not is_still(tone, spot)
