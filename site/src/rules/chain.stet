@@ -6,11 +6,23 @@
 pub data Bead { mass: F64, spring: F64, link: F64 }
 
 const halvings = 80
+pub const fastest_rate = 1e33
+
+// These ranges hold any bell's beads, and keep the search for a rate from overflowing.
+pub spec fn is_in_range(bead: Bead) -> Bool {
+  1e-9 <= bead.mass <= 1e5 and 0.0 <= bead.spring <= 4e23 and 0.0 <= bead.link <= 1e14
+}
 
 // The squared angular frequency of the mode that has `order` slower ones.
 pub fn rate(chain: [Bead], order: Int) -> F64 {
+  claim if chain.all(is_in_range) { 0.0 <= result <= fastest_rate }
+
   var low = 0.0, high = rate_ceiling(chain)
   for _ in 0..halvings {
+    invariant if chain.all(is_in_range) {
+      0.0 <= low <= fastest_rate and 0.0 <= high <= fastest_rate
+    }
+
     middle = (low + high) / 2.0
 
     // There's a negative pivot for each mode that's slower than the rate being tried.
@@ -23,6 +35,8 @@ pub fn rate(chain: [Bead], order: Int) -> F64 {
 
 // How far each bead moves in the mode that has this rate, where the farthest moves by 1 or -1.
 pub fn shape(chain: [Bead], rate: F64) -> List<F64> {
+  claim result.size == chain.size
+
   down = pivots_down(chain, rate)
   up = pivots_up(chain, rate)
 
@@ -39,8 +53,12 @@ pub fn shape(chain: [Bead], rate: F64) -> List<F64> {
 
 // No mode is faster than this, by Gershgorin's theorem.
 fn rate_ceiling(chain: [Bead]) -> F64 {
+  claim if chain.all(is_in_range) { 0.0 <= result <= fastest_rate }
+
   var ceiling = 0.0
   for i, bead in chain {
+    invariant if chain.all(is_in_range) { 0.0 <= ceiling <= fastest_rate }
+
     ceiling = max(ceiling, 2.0 * net_stiffness(chain, i, 0.0) / bead.mass)
   }
 

@@ -1,6 +1,6 @@
 // A blow wakes each tone by as much as that tone moves the place that's hit.
 import ./bell { RingIndex, lip, ring_count }
-import ./tones { Tone, full_sway }
+import ./tones { Partial, Tone, full_sway }
 
 pub type Share = Int where 0 <= it <= 2 * full_sway
 
@@ -45,6 +45,7 @@ pub fn loudness(tone: Tone, spot: Spot) -> Int {
 
 // From the crown down. The crown itself is held, so it's the first for every tone.
 pub fn still_points(tone: Tone) -> List<Spot> {
+  claim never panics
   claim every spot in result { loudness(tone, spot) == 0 }
   claim every ring in 0..lip {
     if tone.sways[ring] == 0 or tone.sways[ring] * tone.sways[ring + 1] < 0 {
@@ -68,7 +69,9 @@ pub fn still_points(tone: Tone) -> List<Spot> {
 // Where to strike for the most sound that still has the lowest tone in it. That's the lip of an
 // ordinary bell, but one with a narrow waist may only hum higher up.
 pub fn sweet_spot(tones: [Tone]) -> Spot {
-  require not tones.is_empty()
+  require 1 <= tones.size <= Partial.all.size
+  claim never panics
+  claim if any sway in tones[0].sways { sway != 0 } { not is_still(tones[0], result) }
 
   rings = List.filled_by(ring_count, ring => RingIndex(ring))
   best = rings.max_by(
@@ -82,6 +85,8 @@ pub data Voice { millihertz: Int, loudness: Int }
 
 // All that sounds after a blow.
 pub fn voices(tones: [Tone], spot: Spot) -> List<Voice> {
+  claim never panics
+
   // Each tone that moves there has one voice, at its own pitch and loudness, and there's no other.
   claim result == tones
     .filter(tone => not is_still(tone, spot))

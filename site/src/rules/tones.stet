@@ -36,6 +36,8 @@ pub data Tone { key partial: Partial, millihertz: Int, sways: Sways }
 pub fn Tone.hertz(self) -> F64 { F64(@millihertz) / 1000.0 }
 
 pub fn of(bell: Bell) -> List<Tone> uses nothing {
+  claim never panics
+  claim terminates
   claim every i in 1..result.size { result[i - 1].millihertz <= result[i].millihertz }
   claim result.size == Partial.all.size
   claim every partial: Partial { result.has(tone(bell, partial)) }
@@ -48,6 +50,7 @@ pub proof fn same_profile_same_tones(first: Bell, second: Bell) {
 }
 
 pub fn tone(bell: Bell, partial: Partial) -> Tone {
+  claim never panics
   claim result.partial == partial and result.millihertz == millihertz(bell, partial)
 
   beads = as_chain(bell, partial.waves)
@@ -61,6 +64,9 @@ pub fn tone(bell: Bell, partial: Partial) -> Tone {
 }
 
 pub fn millihertz(bell: Bell, partial: Partial) -> Int {
+  claim never panics
+  claim result >= 0
+
   to_millihertz(chain.rate(as_chain(bell, partial.waves), partial.still_rings))
 }
 
@@ -72,6 +78,10 @@ pub fn kilograms(bell: Bell) -> F64 {
 
 // The crown is the chain's support, and each other ring is a bead.
 fn as_chain(bell: Bell, waves: Int) -> List<Bead> {
+  require 2 <= waves <= 5
+  claim result.size == lip
+  claim every bead in result { chain.is_in_range(bead) }
+
   List.filled_by(lip, i => {
     (above, ring) = (bell.rings[i], bell.rings[i + 1])
     Bead {
@@ -84,23 +94,38 @@ fn as_chain(bell: Bell, waves: Int) -> List<Bead> {
 
 // Hoppe's formula for the squared angular frequency of a lone hoop.
 fn hoop_rate(ring: Ring, waves: Int) -> F64 {
+  require 2 <= waves <= 5
+  claim 0.0 <= result <= 3e19
+
   squared = F64(waves * waves)
   stoutness = meters(ring.wall) / (meters(ring.radius) * meters(ring.radius))
   bending = squared * (squared - 1.0) * (squared - 1.0) / (squared + 1.0)
   elasticity / (12.0 * density) * stoutness * stoutness * bending
 }
 
-fn mass(above: Ring, ring: Ring) -> F64 { density * face_area(ring) * span(above, ring) }
+fn mass(above: Ring, ring: Ring) -> F64 {
+  claim 1e-9 <= result <= 1.3e4
+
+  density * face_area(ring) * span(above, ring)
+}
 
 // Half of a link is in each ring, so it's about as weak as the thinner one.
 fn link(above: Ring, ring: Ring) -> F64 {
+  claim 0.0 <= result <= 1e14
+
   2.0 * drag / (span(above, ring) * (1.0 / face_area(above) + 1.0 / face_area(ring)))
 }
 
-fn face_area(ring: Ring) -> F64 { tau * meters(ring.radius) * meters(ring.wall) }
+fn face_area(ring: Ring) -> F64 {
+  claim 6e-9 <= result <= 1.0
+
+  tau * meters(ring.radius) * meters(ring.wall)
+}
 
 // The distance along the wall. Two rings in one place count as a tenth of a millimeter apart.
 fn span(above: Ring, ring: Ring) -> F64 {
+  claim 1e-4 <= result <= 1.4
+
   (out, down) = (meters(ring.radius - above.radius), meters(ring.depth - above.depth))
   max((out * out + down * down).sqrt(), 1e-4)
 }

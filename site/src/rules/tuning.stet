@@ -5,6 +5,7 @@ import ./tones { Partial }
 
 // How many millihertz a cut would add to a tone, or none if it would be refused.
 pub fn shift(bell: Bell, partial: Partial, cut: Cut) -> Int? {
+  claim never panics
   claim (result is none) == bell.is_pierced_by(cut)
   claim if bell.shaved(cut) is some(shaved) and result is some(added) {
     tones.millihertz(bell, partial) + added == tones.millihertz(shaved, partial)
@@ -18,6 +19,8 @@ pub fn shift(bell: Bell, partial: Partial, cut: Cut) -> Int? {
 pub data Advice { shifts: List<Int?>, best: RingIndex? }
 
 pub fn advise(bell: Bell, partial: Partial, brush: Brush) -> Advice {
+  claim never panics
+  claim terminates
   claim result.shifts.size == ring_count
   claim every ring in 0..ring_count {
     result.shifts[ring] == shift(bell, partial, Cut { ring, brush })
