@@ -1,5 +1,6 @@
 // Plain geometry on lines that are made of points.
 import vectors { Vec2, vec2 }
+import ./framing { Frame, most_hairs, stays_framed }
 
 pub type Point = Vec2<F64>
 
@@ -24,31 +25,113 @@ pub fn ease(value: F64, start: F64, end: F64) -> F64 {
 // Spaces `count` points evenly along a line, from its first point to its last.
 pub fn resampled(line: [Point], count: Size) -> List<Point> {
   require line.size >= 2, count >= 2
+  claim result.size == count
+  claim if is_modest(line) { result[0].y == line[0].y }
+  claim stays_framed(line, result, 1)
 
-  var distances: List<F64> = [0.0]
-  for i in 1..line.size {
-    distances.push(distances[i - 1] + (line[i] - line[i - 1]).length())
-  }
-
+  distances = distances_along(line)
   List.filled_by(count, step => {
-    wanted = distances[line.size - 1] * F64(step) / F64(count - 1)
-    next = distances.partition_point(distance => distance < wanted).clamp(1, line.size - 1)
-    gap = distances[next] - distances[next - 1]
-    if gap == 0.0 { return line[next] }
-    line[next - 1].mix(line[next], (wanted - distances[next - 1]) / gap)
+    point_at(line, distances, distances[line.size - 1] * F64(step) / F64(count - 1))
   })
 }
 
-// Takes the shake out of a line, and leaves its ends where they are.
-pub fn smoothed(take line: List<Point>, passes: Int) -> List<Point> {
-  for _ in 0..passes {
-    before = copy line
-    for i in 1..line.size - 1 {
-      line[i] = (before[i - 1] + before[i] * 2.0 + before[i + 1]) / 4.0
+// Such a line can be measured without overflow, however many points it has.
+spec fn is_modest(line: [Point]) -> Bool {
+  every place in line { place.x.abs() <= 2e3 and place.y.abs() <= 2e3 }
+}
+
+spec fn are_finite(distances: [F64]) -> Bool {
+  every distance in distances { 0.0 <= distance <= 1e21 }
+}
+
+fn distances_along(line: [Point]) -> List<F64> {
+  require line.size >= 1
+  claim result.size == line.size and result[0] == 0.0
+  claim if is_modest(line) { are_finite(result) }
+
+  var distances: List<F64> = [0.0]
+  for i in 1..line.size {
+    invariant if is_modest(line) { are_finite(distances) }
+
+    distances.push(distances[i - 1] + (line[i] - line[i - 1]).length())
+  }
+
+  distances
+}
+
+fn point_at(line: [Point], distances: [F64], wanted: F64) -> Point {
+  require line.size >= 2, distances.size == line.size
+  claim if is_modest(line) and are_finite(distances) and distances[0] == 0.0 and wanted == 0.0 {
+    result.y == line[0].y
+  }
+
+  claim every frame: Frame {
+    every hairs in 0..most_hairs {
+      if frame.holds_all(line, hairs) and are_finite(distances) and 0.0 <= wanted <= 1e40 {
+        frame.holds(result, hairs + 1)
+      }
     }
   }
 
+  next = distances.partition_point(distance => distance < wanted).clamp(1, line.size - 1)
+  gap = distances[next] - distances[next - 1]
+
+  // Rounding can ask for a point just past the line's end.
+  fraction = if gap == 0.0 { 0.0 } else { ((wanted - distances[next - 1]) / gap).clamp(0.0, 1.0) }
+  between(line[next - 1], line[next], fraction)
+}
+
+fn between(from: Point, to: Point, fraction: F64) -> Point {
+  claim every frame: Frame {
+    every hairs in 0..most_hairs {
+      if frame.holds(from, hairs) and frame.holds(to, hairs) and 0.0 <= fraction <= 1.0 {
+        frame.holds(result, hairs + 1)
+      }
+    }
+  } by {
+    framing.holds_mix(frame, hairs, from, to, fraction)
+  }
+
+  from.mix(to, fraction)
+}
+
+// Takes the shake out of a line, and leaves its ends where they are.
+pub fn smoothed(take line: List<Point>, passes: Size) -> List<Point> {
+  claim result.size == (old line).size and identical(result.first(), (old line).first())
+  claim stays_framed(old line, result, passes)
+
+  for pass in 0..passes {
+    invariant line.size == (old line).size and identical(line.first(), (old line).first())
+    invariant stays_framed(old line, line, pass)
+
+    line = smoothed_once(line)
+  }
+
   line
+}
+
+fn smoothed_once(line: [Point]) -> List<Point> {
+  claim result.size == line.size and identical(result.first(), line.first())
+  claim stays_framed(line, result, 1)
+
+  List.filled_by(line.size, i => averaged(line, i))
+}
+
+fn averaged(line: [Point], i: Size) -> Point {
+  require i < line.size
+  claim every frame: Frame {
+    every hairs in 0..most_hairs {
+      if frame.holds_all(line, hairs) { frame.holds(result, hairs + 1) }
+    }
+  } by {
+    framing.holds_loosely(frame, hairs, line[i])
+    if 0 < i < line.size - 1 {
+      framing.holds_average(frame, hairs, line[i - 1], line[i], line[i + 1])
+    }
+  }
+
+  if i == 0 or i == line.size - 1 { return line[i] }
+  (line[i - 1] + line[i] * 2.0 + line[i + 1]) / 4.0
 }
 
 expect resampled([point(0, 0), point(3, 0), point(3, 1)], 3)

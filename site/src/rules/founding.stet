@@ -1,7 +1,8 @@
 // Turns a freehand stroke into a bell. In a stroke, x is measured from the bell's axis and y points
 // down, both in the units of the sheet that it's drawn on.
-import ./bell { Bell, Ring, lip, ring_count }
+import ./bell { Bell, Ring, RingIndex, Wall, lip, ring_count }
 import ./curve { Point, point }
+import ./framing { Edge, Frame }
 
 pub const microns_per_unit = 2_000.0
 
@@ -13,6 +14,7 @@ pub const sheet_bottom = 540.0
 const crown_radius = 16.0
 const least_radius = 40.0
 const least_height = 70.0
+const smoothing_passes = 12
 
 pub type Flaw = too_short | too_narrow
 
@@ -23,19 +25,24 @@ pub fn on_sheet(place: Point) -> Point {
   point(place.x.clamp(-sheet_radius, sheet_radius), place.y.clamp(sheet_top, sheet_bottom))
 }
 
-pub fn cast(stroke: [Point]) -> Cast fails Flaw {
+pub fn cast(stroke: [Point]) -> Cast fails Flaw uses nothing {
+  claim never panics
+  claim terminates
+
   side = falling_side(stroke.filter(place => place.is_finite()).map(on_sheet))
   if height(side) < least_height { fail Flaw.too_short }
   if widest(side) < least_radius { fail Flaw.too_narrow }
 
-  steadied = curve.smoothed(curve.resampled(with_crown(side), 4 * lip + 1), 12)
-  profile = curve.resampled(steadied, ring_count)
+  profile = profile_of(with_crown(side))
   Cast { bell: bell_along(profile), crown_y: profile[0].y }
 }
 
 // People draw downward, upward, or over the top from lip to lip. In each case, the side is the
 // longer fall from the stroke's highest point.
 fn falling_side(stroke: [Point]) -> List<Point> {
+  proved require every place in stroke { is_on_sheet(place) }
+  claim is_side(result)
+
   if stroke.is_empty() { return [] }
   var top = 0
   for i, place in stroke {
@@ -49,8 +56,13 @@ fn falling_side(stroke: [Point]) -> List<Point> {
 
 // Rings can only be stacked, so this leaves out whatever isn't lower than all that came before it.
 fn fall(stroke: [Point]) -> List<Point> {
+  proved require every place in stroke { is_on_sheet(place) }
+  claim is_side(result)
+
   var side = List<Point>()
   for place in stroke {
+    invariant is_side(side)
+
     if side.last() is some(lowest) and place.y <= lowest.y { continue }
     side.push(point(max(place.x.abs(), crown_radius), place.y))
   }
@@ -60,6 +72,9 @@ fn fall(stroke: [Point]) -> List<Point> {
 
 // A side that starts away from the axis is closed with a shallow dome.
 fn with_crown(side: [Point]) -> List<Point> {
+  proved require side.size >= 1 and is_side(side)
+  claim result.size >= 2 and hangs_from_crown(result, 1)
+
   shoulder = side[0]
   gap = shoulder.x - crown_radius
   dome = List.filled_by(4, step => {
@@ -70,20 +85,52 @@ fn with_crown(side: [Point]) -> List<Point> {
   dome + side
 }
 
+// Takes the shake out of a side, and gives a point on it for each ring.
+fn profile_of(side: [Point]) -> List<Point> {
+  require side.size >= 2
+  proved require hangs_from_crown(side, 1)
+  claim result.size == ring_count
+  claim every place in result { fits_a_ring(place, result[0].y) }
+
+  spec frame = sheet_below(side[0].y)
+  spaced = curve.resampled(side, 4 * lip + 1)
+  prove frame.holds_all(spaced, 2)
+  steadied = curve.smoothed(spaced, smoothing_passes)
+  prove frame.holds_all(steadied, 2 + smoothing_passes)
+  profile = curve.resampled(steadied, ring_count)
+  prove frame.holds_all(profile, 3 + smoothing_passes)
+  prove profile[0].y == side[0].y
+  profile
+}
+
 fn bell_along(profile: [Point]) -> Bell {
+  require profile.size == ring_count
+  proved require every place in profile { fits_a_ring(place, profile[0].y) }
+  claim never panics
+
   radius = widest(profile)
+  prove crown_radius - 1.0 <= radius <= sheet_radius + 1.0
   rings = List.filled_by(ring_count, i => Ring {
     radius: microns(profile[i].x),
     depth: microns(profile[i].y - profile[0].y),
-    wall: microns(radius * wall_share(i)),
+    wall: wall_at(i, radius),
   })
 
   Bell { rings }
 }
 
+fn wall_at(ring: RingIndex, radius: F64) -> Wall {
+  proved require crown_radius - 1.0 <= radius <= sheet_radius + 1.0
+  claim never panics
+
+  microns(radius * wall_share(ring))
+}
+
 // The wall's thickness as a share of the bell's radius. As in a real bell, it swells just above the
 // lip, where the clapper would land.
-fn wall_share(ring: Int) -> F64 {
+fn wall_share(ring: RingIndex) -> F64 {
+  claim 0.01 <= result <= 0.25
+
   along = F64(ring) / F64(lip)
   0.1 + 0.04 * curve.ease(along, 0.65, 0.9) - 0.05 * curve.ease(along, 0.9, 1.05)
 }
@@ -97,3 +144,30 @@ fn height(side: [Point]) -> F64 {
 }
 
 fn widest(side: [Point]) -> F64 { side.map(place => place.x).max() else 0.0 }
+
+spec fn is_on_sheet(place: Point) -> Bool {
+  place.x.abs() <= sheet_radius and sheet_top <= place.y <= sheet_bottom
+}
+
+spec fn is_side(line: [Point]) -> Bool {
+  every place in line {
+    is_on_sheet(place) and place.x >= crown_radius and place.y >= line[0].y
+  }
+}
+
+// Apart from rounding, the line is on the right of the sheet and nowhere above its first point.
+spec fn hangs_from_crown(line: [Point], hairs: Int) -> Bool {
+  line.size >= 1
+    and 0.0 <= line[0].y <= sheet_bottom
+    and sheet_below(line[0].y).holds_all(line, hairs)
+}
+
+spec fn sheet_below(top: Edge) -> Frame {
+  Frame { left: crown_radius, right: sheet_radius, top, bottom: sheet_bottom }
+}
+
+// A point may be a hair above the crown, since that rounds to a depth of no microns.
+spec fn fits_a_ring(place: Point, crown_y: F64) -> Bool {
+  crown_radius - 1.0 <= place.x <= sheet_radius + 1.0
+    and -1e-6 <= place.y - crown_y <= sheet_bottom + 1.0
+}

@@ -56,3 +56,15 @@ test "any scribble is refused, or makes rings that are stacked downward" (moves:
 test "so does a stroke of wild numbers" (places: List<(F64, F64)>) {
   expect_stacked(places.map(((x, y)) => point(x, y)))
 }
+
+test "a stroke that starts at the crown's edge has a dome of no length, and keeps its top" {
+  made = cast([point(16, 60), point(16, 60), point(340, 540)])
+  expect made.crown_y == 60.0 and made.bell.height() == 960_000
+}
+
+test "the largest bell that the sheet allows can be cast" {
+  made = cast([point(340, 60), point(340, 540)])
+
+  // Its dome adds 0.14 * 324 units to the sheet's 480.
+  expect (made.bell.widest_radius(), made.bell.height()) == (680_000, 1_050_720)
+}
