@@ -1,6 +1,7 @@
 // A blow wakes each tone by as much as that tone moves the place that's hit.
-import ./bell { RingIndex, lip, ring_count }
+import ./bell { Bell, RingIndex, lip, ring_count }
 import ./tones { Partial, Tone, full_sway }
+import ./turning
 
 pub type Share = Int where 0 <= it <= 2 * full_sway
 
@@ -53,8 +54,21 @@ pub fn still_points(tone: Tone) -> List<Spot> {
     }
   }
 
+  claim every i in 1..result.size { result[i - 1].ring < result[i].ring }
+  claim if turning.only_crown_is_still(tone.sways) {
+    result.first() == Spot.on_ring(0) and result.size == 1 + turning.count_turns(tone.sways)
+  }
+
   var spots = List<Spot>()
   for ring in 0..lip {
+    invariant if turning.only_crown_is_still(tone.sways) and ring > 0 {
+      spots.first() == Spot.on_ring(0)
+        and spots.size
+          == 1 + range_list(1, ring).count(done => turning.turns_below(tone.sways, done))
+    }
+
+    invariant ring > 0 or spots.is_empty()
+
     (above, below) = (Int(tone.sways[ring]), Int(tone.sways[ring + 1]))
     if above == 0 {
       spots.push(Spot.on_ring(ring))
@@ -64,6 +78,27 @@ pub fn still_points(tone: Tone) -> List<Spot> {
   }
 
   spots
+}
+
+pub proof fn a_tone_has_the_still_points_of_its_name(bell: Bell) {
+  claim every tone in tones.of(bell) {
+    still_points(tone).first() == Spot.on_ring(0)
+      and still_points(tone).size == 1 + tone.partial.still_rings
+  }
+}
+
+pub proof fn a_blow_on_the_crown_wakes_nothing(bell: Bell) {
+  claim voices(tones.of(bell), Spot.on_ring(0)).is_empty()
+}
+
+// So a tone that's missing from a blow is always explained by a mark.
+pub proof fn a_tone_is_only_silent_at_its_still_points(bell: Bell, partial: Partial, spot: Spot) {
+  spec tone = tones.tone(bell, partial)
+  claim if loudness(tone, spot) == 0 {
+    any still in still_points(tone) {
+      still.ring == spot.ring and still.part * spot.whole == spot.part * still.whole
+    }
+  }
 }
 
 // Where to strike for the most sound that still has the lowest tone in it. That's the lip of an

@@ -1,7 +1,8 @@
+import ./bell { Ring }
 import ./curve { point }
 import ./founding
 import ./patterns { Pattern }
-import ./samples { cast }
+import ./samples { cast, odd_bell }
 
 // It sways by 300 down to ring 10, and by -100 from ring 11.
 fn stepped_tone() -> Tone {
@@ -30,6 +31,18 @@ test "a blow at a still point leaves out that tone, and no other" {
     for spot in still_points(tone)[1..] {
       expect voices(all, spot).map(voice => voice.millihertz) == others
     }
+  }
+}
+
+// The solver alone gives the first one's undeciem a turn too many, and the second's prime none.
+test "a bell with twin stretches has the right number of still points too" {
+  places = each(
+    [(1_000, 0), (1_000, 1_100_000), (1_000, 0)].list(),
+    [(1_000, 0), (700_000, 0), (1_000, 1_100_000), (700_000, 1_100_000), (1_000, 0)].list(),
+  )
+  twinned = odd_bell(places.map(((radius, depth)) => Ring { radius, depth, wall: 200_000 }))
+  for tone in tones.of(twinned) {
+    expect still_points(tone).size == tone.partial.still_rings + 1
   }
 }
 

@@ -3,6 +3,7 @@
 import math { tau }
 import ./bell { Bell, Ring, lip, meters, ring_count }
 import ./chain { Bead }
+import ./turning
 
 // Bell bronze, in kilograms per cubic meter and in pascals.
 const density = 8_600.0
@@ -41,6 +42,7 @@ pub fn of(bell: Bell) -> List<Tone> uses nothing {
   claim every i in 1..result.size { result[i - 1].millihertz <= result[i].millihertz }
   claim result.size == Partial.all.size
   claim every partial: Partial { result.has(tone(bell, partial)) }
+  claim every found in result { found == tone(bell, found.partial) }
 
   Partial.all.map(partial => tone(bell, partial)).sorted_by(found => found.millihertz)
 }
@@ -52,6 +54,8 @@ pub proof fn same_profile_same_tones(first: Bell, second: Bell) {
 pub fn tone(bell: Bell, partial: Partial) -> Tone {
   claim never panics
   claim result.partial == partial and result.millihertz == millihertz(bell, partial)
+  claim turning.only_crown_is_still(result.sways)
+  claim turning.count_turns(result.sways) == partial.still_rings
 
   beads = as_chain(bell, partial.waves)
   rate = chain.rate(beads, partial.still_rings)
@@ -59,7 +63,7 @@ pub fn tone(bell: Bell, partial: Partial) -> Tone {
   Tone {
     partial,
     millihertz: to_millihertz(rate),
-    sways: crown + chain.shape(beads, rate).map(to_sway),
+    sways: turning.with_turns(crown + chain.shape(beads, rate).map(to_sway), partial.still_rings),
   }
 }
 
