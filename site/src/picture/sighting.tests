@@ -2,11 +2,10 @@
 // has true ellipses, and shares no outline with the painter or the brush.
 import math { pi }
 import random
-import /site/src/rules/bell { Bell, Cut, lip, ring_count }
+import /site/src/rules/bell { Bell, lip, ring_count }
 import /site/src/rules/curve { Point, point }
-import /site/src/rules/founding
 import /site/src/rules/patterns { Pattern }
-import /site/src/rules/samples
+import /site/src/rules/samples { worn }
 import ./aiming { ring_under }
 import ./section { Camera, Section, tilt }
 
@@ -66,17 +65,6 @@ fn nearest_ring(wall: Section, place: Point) -> Int? {
   List.filled_by(ring_count, ring => ring).min_by(ring => (wall.outer[ring] - place).length())
 }
 
-// Holds a coarse brush on up to four rings, each for as long as it likes.
-fn worn(take bell: Bell, seed: Int) -> Bell {
-  var dice = random.new(seed)
-  for _ in 0..dice.below(5) {
-    cut = Cut { ring: dice.below(ring_count), brush: :coarse }
-    for _ in 0..dice.below(50) { bell = bell.shaved(cut) else break }
-  }
-
-  bell
-}
-
 fn expect_brush_follows_eye(bell: Bell, seed: Int) {
   var dice = random.new(seed)
   wall = Section(bell, Camera.fitting(bell))
@@ -107,8 +95,5 @@ test "the brush goes to the ring that's seen, in any pattern" (pattern: Pattern,
 }
 
 test "the brush goes to the ring that's seen, in any drawn bell" (seed: u32) {
-  var dice = random.new(seed)
-  heights = List.filled_by(2 + dice.below(7), _ => 60.0 + 480.0 * dice.float()).sorted()
-  made = founding.cast(heights.map(y => point(340.0 * dice.float(), y))) catch _ { return }
-  expect_brush_follows_eye(worn(made.bell, seed), seed)
+  expect_brush_follows_eye(worn(samples.drawn(seed) else return, seed), seed)
 }

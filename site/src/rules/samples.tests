@@ -1,5 +1,7 @@
 // Bells for the other tests to work on.
-import ./bell { Bell, Radius, Ring, Wall, ring_count }
+import random
+import ./bell { Bell, Cut, Radius, Ring, Wall, ring_count }
+import ./curve { point }
 import ./founding
 import ./patterns { Pattern }
 
@@ -17,3 +19,29 @@ pub fn odd_bell(rings: [Ring]) -> Bell {
 pub fn cast(pattern: Pattern) -> Bell {
   (founding.cast(pattern.stroke()) catch _ { panic("a pattern has no flaw") }).bell
 }
+
+// A random stroke's bell, or none if that stroke is refused.
+pub fn drawn(seed: Int) -> Bell? {
+  var dice = random.new(seed)
+  heights = List.filled_by(2 + dice.below(7), _ => 60.0 + 480.0 * dice.float()).sorted()
+  made = founding.cast(heights.map(y => point(340.0 * dice.float(), y))) catch _ { return none }
+  made.bell
+}
+
+// Holds a coarse brush on up to four rings, each for as long as it likes.
+pub fn worn(take bell: Bell, seed: Int) -> Bell {
+  var dice = random.new(seed)
+  for _ in 0..dice.below(5) {
+    cut = Cut { ring: dice.below(ring_count), brush: :coarse }
+    for _ in 0..dice.below(50) { bell = bell.shaved(cut) else break }
+  }
+
+  bell
+}
+
+// The eight rings whose every length is the least or the most that a saved bell may have.
+pub const extreme_rings = List.filled_by(8, i => Ring {
+  radius: if i % 2 == 0 { 1_000 } else { 700_000 },
+  depth: if i / 2 % 2 == 0 { 0 } else { 1_100_000 },
+  wall: if i / 4 == 0 { 1 } else { 200_000 },
+})
