@@ -1,6 +1,6 @@
 import test_tabs { BrowserTab, css, wait }
 import ./sound/speaker { Speaker }
-import ./visitor { Ear, arrive, cast, heard, listed, press_bell }
+import ./visitor { Ear, arrive, cast, heard, listed, notes, press_bell }
 
 with test_tabs, Speaker = Ear {}
 
@@ -8,8 +8,6 @@ fn hang(tab: BrowserTab, pattern: Str) {
   cast(tab, pattern: pattern)
   tab.click("Hang it up")
 }
-
-fn notes(tab: BrowserTab) -> Text { tab.texts(css(".bell-note")).join(" ") }
 
 test "a hung bell rings as it was tuned, even after a reload, and can be copied back" {
   tab = arrive()

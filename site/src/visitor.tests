@@ -61,6 +61,9 @@ pub fn paint_at(tab: BrowserTab, x: F64, y: F64) -> test_tabs.TestColor {
 
 pub fn listed(tab: BrowserTab) -> List<Text> { tab.texts(css(".tone .hertz")) }
 
+// The names of the bells in the row.
+pub fn notes(tab: BrowserTab) -> Text { tab.texts(css(".bell-note")).join(" ") }
+
 // What the page should list for a bell.
 pub fn pitches_of(bell: Bell) -> List<Text> {
   tones.of(bell).map(tone => "{tone.hertz().to_fixed(1)} Hz")

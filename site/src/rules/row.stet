@@ -4,6 +4,9 @@ import ./bell { Bell }
 
 pub const hooks = 16
 
+// Only a row that was edited by hand gets past this.
+const last_safe_id = Int.max_value() - hooks
+
 pub data Hung { key id: Int, bell: Bell }
 
 pub type Row { pub readonly hung: List<Hung> = [], next_id: Int = 0 }
@@ -22,23 +25,35 @@ pub fn Row.free_hooks(self) -> Int { hooks - @hung.size }
 
 // Hangs all of the bells at the end, or none if they don't all fit.
 pub fn Row.hang(edit self, bells: [Bell]) -> Bool {
+  claim never panics
   claim result == (old @hung.size + bells.size <= hooks)
   claim result or identical(self, old self)
   claim if result {
     @hung.map(entry => entry.bell) == (old @hung).map(entry => entry.bell) + bells
   }
 
-  claim @hung.size >= old @hung.size and @hung[..old @hung.size] == old @hung
+  claim if old @next_id <= last_safe_id {
+    @hung.size >= old @hung.size and @hung[..old @hung.size] == old @hung
+  }
 
   if bells.size > @free_hooks() { return false }
+  if @next_id > last_safe_id { @renumber() }
   first_id = @next_id
   @next_id += bells.size
   @hung.append(List.filled_by(bells.size, i => Hung { id: first_id + i, bell: bells[i] }))
   true
 }
 
+fn Row.renumber(edit self) {
+  claim bells_of(@hung) == bells_of(old @hung) and @next_id == @hung.size
+
+  @hung = List.filled_by(@hung.size, id => Hung { id, bell: @hung[id].bell })
+  @next_id = @hung.size
+}
+
 // Returns the bell and the place that it had, or none if it has already gone.
 pub fn Row.take_down(edit self, id: Int) -> (Bell, Size)? {
+  claim never panics
   claim (result is none) == (every entry in old @hung { entry.id != id })
   claim if result is some((bell, place)) {
     (old @hung).get(place) == Hung { id, bell } and @hung == without(old @hung, place)
@@ -57,9 +72,10 @@ pub fn Row.take_down(edit self, id: Int) -> (Bell, Size)? {
 // Returns false if the row has filled up meanwhile. If it has grown too short, the bell goes last.
 pub fn Row.put_back(edit self, bell: Bell, place: Size) -> Bool {
   spec hook = min(place, old @hung.size)
+  claim never panics
   claim result == (old @hung.size < hooks)
   claim if result {
-    @hung.get(hook)?.bell == bell and without(@hung, hook) == old @hung
+    @hung.get(hook)?.bell == bell and bells_of(without(@hung, hook)) == bells_of(old @hung)
   } else {
     identical(self, old self)
   }
@@ -72,6 +88,7 @@ pub fn Row.put_back(edit self, bell: Bell, place: Size) -> Bool {
 // A place past the end means the last. The other bells keep their order.
 pub fn Row.move(edit self, id: Int, place: Size) {
   spec hook = min(place, old @hung.size - 1)
+  claim never panics
   claim is_permutation(@hung, old @hung)
   claim every start, entry in old @hung {
     if entry.id == id {
@@ -85,6 +102,8 @@ pub fn Row.move(edit self, id: Int, place: Size) {
   moved = @hung.remove(from)
   @hung.insert(min(place, @hung.size), moved)
 }
+
+spec fn bells_of(hung: [Hung]) -> [Bell] { hung.map(entry => entry.bell) }
 
 spec fn without(hung: [Hung], place: Int) -> [Hung] {
   require 0 <= place < hung.size

@@ -1,0 +1,119 @@
+// What the page makes of a saved row or bench that's damaged, or was edited by hand.
+import json
+import test_tabs { BrowserTab, TabStorageArea, css, open_blank_tab }
+import ./rules/bell { Cut, lip }
+import ./rules/samples { extreme_rings, odd_bell, tube }
+import ./sound/speaker { Speaker }
+import ./visitor { Ear, heard, listed, notes, pitches_of }
+
+with test_tabs, Speaker = Ear {}
+
+type BellDamage = cut_short | hole | no_radius | too_deep | word_for_number | ring_lost | ring_added
+type RowDamage = blank | wrong_shape | overfull | repeated_id | id_not_yet_given
+
+fn damaged_bell(damage: BellDamage) -> Text {
+  whole = json.encode(tube())
+  crown = `{"radius":300000,"depth":0,"wall":30000},`
+  match damage {
+    :cut_short => whole.first_bytes(100)
+    :hole => whole.replace(crown, `{"radius":300000,"depth":0,"wall":0},`)
+    :no_radius => whole.replace(crown, `{"radius":0,"depth":0,"wall":30000},`)
+    :too_deep => whole.replace(crown, `{"radius":300000,"depth":1100001,"wall":30000},`)
+    :word_for_number => whole.replace(crown, `{"radius":300000,"depth":0,"wall":"thick"},`)
+    :ring_lost => whole.replace(crown, "")
+    :ring_added => whole.replace(crown, crown + crown)
+  }
+}
+
+fn damaged_row(damage: RowDamage) -> Text {
+  bell = json.encode(tube())
+  match damage {
+    :blank => ""
+    :wrong_shape => "[{bell}]"
+    :overfull => saved_row(List.filled_by(17, id => id), bell)
+    :repeated_id => saved_row([3, 3], bell)
+    :id_not_yet_given => saved_row([20], bell)
+  }
+}
+
+// The same bell hangs under each id.
+fn saved_row(ids: [Int], bell: Str, next_id: Int = 20) -> Text {
+  hung = ids.map(id => `{"id":ID,"bell":BELL}`.replace("ID", "{id}").replace("BELL", bell))
+  `{"hung":[HUNG],"next_id":NEXT}`.replace("NEXT", "{next_id}").replace("HUNG", hung.join(","))
+}
+
+fn saved_bench(bell: Str) -> Text { `{"bell":BELL}`.replace("BELL", bell) }
+
+fn arrive_with(row: Str? = none, bench: Str? = none) -> BrowserTab {
+  tab = open_blank_tab()
+  tab.store(:local, "row", row)
+  tab.store(:session, "bench", bench)
+  tab.set_reduced_motion(true)
+  tab.visit("/")
+  tab
+}
+
+test "a row and a bench that were saved whole are read" {
+  tab = arrive_with(
+    row: saved_row(List.filled_by(16, id => id), json.encode(tube())),
+    bench: saved_bench(json.encode(tube())),
+  )
+  expect tab.count(css(".bell-note")) == 16 and listed(tab) == pitches_of(tube())
+}
+
+test "a damaged row starts empty, spares the bench, and is set aside when a bell is hung" {
+  set_time_limit(120s)
+  damaged = each(
+    RowDamage.all.map(damaged_row)
+      + BellDamage.all.map(damage => saved_row([0], damaged_bell(damage)))
+  )
+  tab = arrive_with(row: damaged, bench: saved_bench(json.encode(samples.cast(:church))))
+  expect tab.is_visible("Finished bells hang here, ready to play.")
+  expect tab.stored(:local, "row") == damaged
+  tab.click("Hang it up")
+  tab.reload()
+  expect notes(tab) == "A3" and tab.stored(:local, "row.unread") == damaged
+}
+
+test "a damaged bench gives a clean sheet that works, and spares the row" {
+  set_time_limit(120s)
+  tab = arrive_with(
+    row: saved_row([0], json.encode(samples.cast(:church))),
+    bench: saved_bench(damaged_bell(each(BellDamage.all))),
+  )
+  expect tab.count(css("#sheet")) == 1 and notes(tab) == "A3"
+  tab.click("Bowl")
+  tab.reload()
+  expect listed(tab) == pitches_of(samples.cast(:bowl)) and notes(tab) == "A3"
+}
+
+test "a bell that no stroke could make is still rung, opened, shaved and hung" {
+  set_time_limit(120s)
+
+  // A speck, a disc of foil, a solid rod, and one that leaps from each extreme to the next.
+  picks = each([0].list(), [1].list(), [4, 6].list(), [7, 0, 3, 4, 1, 6, 2, 5].list())
+  odd = odd_bell(picks.map(i => extreme_rings[i]))
+  tab = arrive_with(bench: saved_bench(json.encode(odd)))
+  expect listed(tab) == pitches_of(odd)
+  tab.press_in(css("#bell"), "enter")
+  expect heard().last() == pitches_of(odd)
+
+  tab.click(css("#tone-undeciem"))
+  expect tab.count(css(".still")) == 3
+  tab.press_in(css("#bell"), "right")
+  tab.press("enter")
+  expect listed(tab) == pitches_of(odd.shaved(Cut { ring: lip, brush: :fine }) else odd)
+  tab.click("Hang it up")
+  expect tab.count(css(".bell-note")) == 1
+}
+
+test "a row whose ids have run out keeps its bells, and still takes more" {
+  last = Int.max_value()
+  tab = arrive_with(
+    row: saved_row([last - 1], json.encode(samples.cast(:church)), next_id: last),
+    bench: saved_bench(json.encode(samples.cast(:bowl))),
+  )
+  tab.click("Hang it up")
+  tab.reload()
+  expect notes(tab) == "A3 B♭3"
+}
