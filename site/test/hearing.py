@@ -1,0 +1,90 @@
+#!/usr/bin/env -S python3 -B
+"""Listens to what the built site sends to the loudspeaker, which no page test can hear."""
+import os
+import pathlib
+
+from support.chromium import INSECURE_HOST, browsing, wait_for
+
+MICROPHONE = (pathlib.Path(__file__).parent / "support/microphone.js").read_text()
+NOTICE = "This browser won't play the bells. Their sound needs Web Audio, over https."
+
+# In the analyser's decibels, where a fresh hum is about -35.
+LOUD, AUDIBLE, SILENT = -50, -80, -100
+
+# The church bell's hum, and a pitch that's well clear of all its tones.
+HUM_HERTZ, STRAY_HERTZ = 224.2, 330.0
+
+
+def listed_pitches(tab):
+    pitches = [float(text.removesuffix(" Hz")) for text in tab.texts(".tone .hertz")]
+    assert len(pitches) == 8, pitches
+    return dict(zip(tab.texts(".tone .name"), pitches))
+
+
+def hear(tab, pitches, above=AUDIBLE, without=()):
+    """Waits for one moment at which all of these pitches sound, and none of the others do."""
+    count = len(pitches)
+    wait_for(
+        f"{pitches} Hz without {without}",
+        lambda: tab.evaluate(f"microphone.decibelsAt({[*pitches, *without]})"),
+        lambda levels: min(levels[:count]) > above and all(it < SILENT for it in levels[count:]),
+    )
+
+
+def cast_church_bell(browser):
+    tab = browser.open_tab(MICROPHONE)
+    tab.click("Church bell")
+    wait_for("the bell", lambda: tab.texts(".tone"))
+    return tab
+
+
+def test_the_first_click_rings_each_listed_tone(browser):
+    tab = cast_church_bell(browser)
+    pitches = listed_pitches(tab)
+    hear(tab, [pitches["Hum"]], above=LOUD)
+    hear(tab, list(pitches.values()), without=[STRAY_HERTZ])
+    assert tab.texts("aside [role=alert]") == []
+
+
+def test_a_tone_is_missing_after_a_blow_at_its_still_point(browser):
+    tab = cast_church_bell(browser)
+    pitches = listed_pitches(tab)
+    hum, prime, tierce = pitches["Hum"], pitches["Prime"], pitches["Tierce"]
+    tab.click("Prime")
+    hear(tab, [prime], without=[hum, tierce])
+
+    # The tierce fades faster than the prime, so just waiting wouldn't bring this about.
+    tab.click("Strike its still point")
+    hear(tab, [hum, tierce], without=[prime])
+
+
+def test_a_key_or_a_finger_starts_the_sound_on_a_later_visit(browser):
+    cast_church_bell(browser).click("Hang it up")
+    for ring in [lambda tab: tab.press("1"), lambda tab: tab.tap("A3")]:
+        tab = browser.open_tab(MICROPHONE)
+        ring(tab)
+        hear(tab, [HUM_HERTZ], above=LOUD)
+
+
+def expect_notice(tab):
+    assert tab.texts("aside [role=alert]") == []
+    tab.click("Church bell")
+    wait_for("the notice", lambda: tab.texts("aside [role=alert]") == [NOTICE])
+    tab.click("Hang it up")
+    wait_for("the bell to hang", lambda: tab.texts(".bell-note") == ["A3"])
+
+
+def test_a_browser_with_no_web_audio_is_told_so_and_the_rest_works(browser):
+    expect_notice(browser.open_tab("delete window.AudioContext"))
+
+
+def test_so_is_a_visitor_over_plain_http(browser):
+    expect_notice(browser.open_tab(host=INSECURE_HOST))
+
+
+if __name__ == "__main__":
+    for name, test in list(globals().items()):
+        if name.startswith("test_"):
+            print(name, flush=True)
+            with browsing(os.environ["SITE"]) as browser:
+                test(browser)

@@ -1,0 +1,145 @@
+"""Serves the built site, and works it in Chromium through the DevTools protocol."""
+import contextlib
+import functools
+import http.server
+import json
+import os
+import shutil
+import subprocess
+import tempfile
+import threading
+import time
+
+PATIENCE_SECONDS = 30
+
+# Chromium is told that this is the loopback address too, but doesn't trust it as it does localhost.
+INSECURE_HOST = "bells.test"
+
+
+def wait_for(what, look, is_right=bool):
+    deadline = time.monotonic() + PATIENCE_SECONDS
+    while not is_right(seen := look()):
+        if time.monotonic() > deadline:
+            raise AssertionError(f"waited for {what}, and last saw {seen}")
+        time.sleep(0.05)
+    return seen
+
+
+class QuietHandler(http.server.SimpleHTTPRequestHandler):
+    def log_message(self, *_):
+        pass
+
+
+@contextlib.contextmanager
+def serving(folder):
+    handler = functools.partial(QuietHandler, directory=folder)
+    with http.server.ThreadingHTTPServer(("127.0.0.1", 0), handler) as server:
+        threading.Thread(target=server.serve_forever, daemon=True).start()
+        try:
+            yield server.server_port
+        finally:
+            server.shutdown()
+
+
+def command_line(profile):
+    names = [os.environ.get("CHROME_PATH", "chromium"), "chromium-browser", "google-chrome"]
+    program = next(filter(None, map(shutil.which, names)), None)
+    assert program, "Chromium isn't on PATH"
+    return [
+        program,
+        "--headless",
+        "--remote-debugging-pipe",
+        "--disable-background-networking",
+        "--no-proxy-server",
+        # As for a visitor, sound can only start in answer to a click, a tap or a key.
+        "--autoplay-policy=document-user-activation-required",
+        f"--host-resolver-rules=MAP {INSECURE_HOST} 127.0.0.1",
+        f"--user-data-dir={profile}",
+        *(["--no-sandbox"] if os.environ.get("STET_NO_BROWSER_SANDBOX") else []),
+    ]
+
+
+@contextlib.contextmanager
+def browsing(site):
+    """Gives a browser that has never been used."""
+    with serving(site) as port, tempfile.TemporaryDirectory(ignore_cleanup_errors=True) as profile:
+        # Chromium talks on descriptors 3 and 4, and quits when they close.
+        shell = ["sh", "-c", 'exec "$@" 3<&0 4>&1 </dev/null >/dev/null 2>&1', "sh"]
+        pipe = subprocess.PIPE
+        with subprocess.Popen(shell + command_line(profile), stdin=pipe, stdout=pipe) as process:
+            yield Browser(process, port)
+
+
+class Browser:
+    def __init__(self, process, port):
+        self.process, self.port, self.last_id = process, port, 0
+
+    def call(self, method, session=None, **params):
+        self.last_id += 1
+        request = {"id": self.last_id, "method": method, "params": params}
+        if session:
+            request["sessionId"] = session
+        self.process.stdin.write(json.dumps(request).encode() + b"\0")
+        self.process.stdin.flush()
+        while (reply := self.next_message()).get("id") != self.last_id:
+            assert reply.get("method") != "Runtime.exceptionThrown", reply
+        assert "result" in reply, reply
+        return reply["result"]
+
+    def next_message(self):
+        message = bytearray()
+        while (byte := self.process.stdout.read(1)) != b"\0":
+            assert byte, "Chromium has quit"
+            message += byte
+        return json.loads(message)
+
+    def open_tab(self, first_script="", host="127.0.0.1"):
+        """The tab asks for less motion, so that a bell is cast at once."""
+        target = self.call("Target.createTarget", url="about:blank")["targetId"]
+        session = self.call("Target.attachToTarget", targetId=target, flatten=True)["sessionId"]
+        tab = Tab(functools.partial(self.call, session=session))
+        tab.call("Page.enable")
+        tab.call("Runtime.enable")
+        tab.call("Page.addScriptToEvaluateOnNewDocument", source=first_script)
+        less_motion = {"name": "prefers-reduced-motion", "value": "reduce"}
+        tab.call("Emulation.setEmulatedMedia", features=[less_motion])
+        tab.call("Page.navigate", url=f"http://{host}:{self.port}/")
+        wait_for("the page", lambda: tab.texts("h1"))
+        return tab
+
+
+class Tab:
+    def __init__(self, call):
+        self.call = call
+
+    def evaluate(self, expression):
+        answer = self.call("Runtime.evaluate", expression=expression, returnByValue=True)
+        assert "exceptionDetails" not in answer, answer
+        return answer["result"].get("value")
+
+    def texts(self, selector):
+        matches = f"document.querySelectorAll({json.dumps(selector)})"
+        return self.evaluate(f"[...{matches}].map(it => it.textContent)")
+
+    def middle_of_button(self, text):
+        return wait_for(f"the button {text}", lambda: self.evaluate(f"""{{
+            const button = [...document.querySelectorAll("button")]
+                .find(it => it.textContent.startsWith({json.dumps(text)}));
+            button?.scrollIntoView({{ block: "center" }});
+            const box = button?.getBoundingClientRect();
+            box && {{ x: box.x + box.width / 2, y: box.y + box.height / 2 }};
+        }}"""))
+
+    def click(self, text):
+        place = self.middle_of_button(text)
+        for kind in ["mousePressed", "mouseReleased"]:
+            self.call("Input.dispatchMouseEvent", type=kind, button="left", clickCount=1, **place)
+
+    def tap(self, text):
+        place = self.middle_of_button(text)
+        self.call("Input.dispatchTouchEvent", type="touchStart", touchPoints=[place])
+        self.call("Input.dispatchTouchEvent", type="touchEnd", touchPoints=[])
+
+    def press(self, key):
+        for kind in ["keyDown", "keyUp"]:
+            self.call("Input.dispatchKeyEvent", type=kind, key=key)
