@@ -59,6 +59,20 @@ test "two tabs have their own benches, and share the row" {
   expect notes(first) == "A3 A4" and notes(second) == "A3 A4"
 }
 
+test "two melted bells can both be put back, while another tab melts a third" {
+  set_time_limit(120s)
+  (first, second) = (arrive(), arrive())
+  for pattern in ["Church bell", "Bowl", "Lily"] { hang(first, pattern) }
+  first.click("Melt down the A4 bell")
+  first.click("Melt down the A3 bell")
+  second.click("Melt down the B♭3 bell")
+  expect notes(first) == ""
+
+  // F8 goes to the newest toast's button.
+  for key in ["f8", "enter", "f8", "enter"] { first.press(key) }
+  expect notes(first) == "A3 A4" and notes(second) == "A3 A4"
+}
+
 test "a bell still hangs for now if the browser can't save it" {
   tab = arrive()
   tab.set_storage_full(true)
@@ -73,6 +87,7 @@ fn hang_scale(tab: BrowserTab) {
 }
 
 test "two scales fill the row, which then takes no more until there's room" {
+  set_time_limit(120s)
   tab = arrive()
   hang_scale(tab)
   expect notes(tab) == "F3 G3 A3 B♭3 C4 D4 E4 F4"

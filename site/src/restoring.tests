@@ -117,3 +117,21 @@ test "a row whose ids have run out keeps its bells, and still takes more" {
   tab.reload()
   expect notes(tab) == "A3 B♭3"
 }
+
+test "a bell stays on the bench if another tab has filled the row unseen" {
+  set_time_limit(120s)
+  tab = arrive_with(bench: saved_bench(json.encode(samples.cast(:bowl))))
+  full = saved_row(List.filled_by(16, id => id), json.encode(tube()))
+  tab.store(:local, "row", full, is_heard: false)
+  tab.click(each("Hang it up", "Hang a scale"))
+  expect listed(tab) == pitches_of(samples.cast(:bowl)) and tab.stored(:local, "row") == full
+  expect tab.is_visible("The row is full. Melt a bell down to make room.")
+}
+
+test "a bell that's too small for a scale says so, and stays on the bench" {
+  needle = tube(radius: 1_000)
+  tab = arrive_with(bench: saved_bench(json.encode(needle)))
+  tab.click("Hang a scale")
+  expect tab.is_visible("This bell is too small to copy.")
+  expect notes(tab) == "" and listed(tab) == pitches_of(needle)
+}

@@ -8,6 +8,8 @@ pub const size = major_scale.size
 // A major scale, from low to high. The bell is the lowest note, unless it's small enough to be cast
 // at twice its size, and then it's the highest.
 pub fn of(bell: Bell) -> List<Bell>? {
+  claim if result is some(scale) { scale.size == 8 }
+
   lowest = if transposed(bell, -12) is none { 0 } else { -12 }
   var bells = List<Bell>()
   for step in major_scale { bells.push(try transposed(bell, lowest + step)) }
