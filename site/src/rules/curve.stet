@@ -101,7 +101,6 @@ pub fn smoothed(take line: List<Point>, passes: Size) -> List<Point> {
   claim stays_framed(old line, result, passes)
 
   for pass in 0..passes {
-    invariant line.size == (old line).size and identical(line.first(), (old line).first())
     invariant stays_framed(old line, line, pass)
 
     line = smoothed_once(line)

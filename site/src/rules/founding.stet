@@ -61,8 +61,6 @@ fn fall(stroke: [Point]) -> List<Point> {
 
   var side = List<Point>()
   for place in stroke {
-    invariant is_side(side)
-
     if side.last() is some(lowest) and place.y <= lowest.y { continue }
     side.push(point(max(place.x.abs(), crown_radius), place.y))
   }

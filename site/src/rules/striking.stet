@@ -67,8 +67,6 @@ pub fn still_points(tone: Tone) -> List<Spot> {
           == 1 + range_list(1, ring).count(done => turning.turns_below(tone.sways, done))
     }
 
-    invariant ring > 0 or spots.is_empty()
-
     (above, below) = (Int(tone.sways[ring]), Int(tone.sways[ring + 1]))
     if above == 0 {
       spots.push(Spot.on_ring(ring))

@@ -56,6 +56,7 @@ fn largest(shifts: [Int?]) -> RingIndex? {
       most == -1
     }
 
+    // No ring so far moves the tone further than the best one.
     invariant every other in shifts[..ring] {
       if other is some(size) { size.abs() <= most }
     }

@@ -39,9 +39,7 @@ pub fn with_turns(sways: Sways, wanted: Size) -> Sways {
   proof counts_alike(sways, gaps, gaps.size)
   if gaps.count(gap => gap.is_turn) == wanted { return sways }
   settle(edit gaps, wanted)
-  mended = turned_at(sways, gaps)
-  proof counts_alike(mended, gaps, gaps.size)
-  mended
+  turned_at(sways, gaps)
 }
 
 // Adds or drops a turn at a time, in the gap that moves least.
@@ -50,7 +48,6 @@ fn settle(edit gaps: List<Gap>, wanted: Size) {
   claim gaps.size == old gaps.size and gaps.count(gap => gap.is_turn) == wanted
 
   while gaps.count(gap => gap.is_turn) != wanted {
-    invariant gaps.size == old gaps.size
     decreases (gaps.count(gap => gap.is_turn) - wanted).abs()
 
     has_too_many = gaps.count(gap => gap.is_turn) > wanted
@@ -71,6 +68,8 @@ fn turned_at(sways: Sways, gaps: [Gap]) -> Sways {
   for i, gap in gaps {
     invariant turned.size == i + 2
     invariant every ring, sway in turned { sway.abs() == sways[ring].abs() }
+
+    // So far, it turns just where the gaps say to.
     invariant every done in 0..i { gaps[done].is_turn == turns_below(turned, done + 1) }
 
     is_outward = (turned[i + 1] > 0) != gap.is_turn
