@@ -11,6 +11,8 @@ pub data Spot { ring: RingIndex, part: Share, whole: Share }
   where ring < lip and part <= whole and whole > 0
 
 pub fn Spot.on_ring(ring: RingIndex) -> Spot {
+  claim result.ring * result.whole + result.part == ring * result.whole
+
   if ring == lip {
     Spot { ring: lip - 1, part: 1, whole: 1 }
   } else {
@@ -82,6 +84,15 @@ pub proof fn a_tone_has_the_still_points_of_its_name(bell: Bell) {
   claim every tone in tones.of(bell) {
     still_points(tone).first() == Spot.on_ring(0)
       and still_points(tone).size == 1 + tone.partial.still_rings
+  }
+
+  // The solver reads that table too, so this says it again from the names alone.
+  claim every tone in tones.of(bell) {
+    still_points(tone).size == match tone.partial {
+      :hum | :tierce | :nominal | :superquint => 1
+      :prime | :quint | :deciem => 2
+      :undeciem => 3
+    }
   }
 }
 
