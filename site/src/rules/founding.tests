@@ -21,6 +21,18 @@ test "a hook at the end of the stroke is left out" {
   expect cast(slope.list() + [point(260, 440)]) == cast(slope)
 }
 
+test "a level brim is part of the bell, even on a narrow stem" {
+  stem = each(100.0, 30.0)
+  hat = [point(16, 100), point(stem, 400), point(300, 400)]
+  expect cast(hat).bell.widest_radius() == 600_000
+}
+
+test "a level top is flat, whichever end it's drawn from" {
+  can = [point(16, 100), point(200, 100), point(200, 101), point(200, 400)]
+  expect cast(can).crown_y == 100.0
+  expect cast(can.reversed()).crown_y == 100.0
+}
+
 test "a side that starts away from the axis gets a crown" {
   made = cast([point(216, 200), point(216, 500)])
   expect made.bell.rings[0].radius == 32_000
