@@ -1,3 +1,4 @@
+import random
 import ./patterns { Pattern }
 
 const slope = [point(16, 100), point(100, 300), point(200, 500)]
@@ -79,4 +80,44 @@ test "the largest bell that the sheet allows can be cast" {
 
   // Its dome adds 0.14 * 324 units to the sheet's 480.
   expect (made.bell.widest_radius(), made.bell.height()) == (680_000, 1_050_720)
+}
+
+// A side of ledges and slopes that ends in a brim. Like a mouse's, its points are whole pixels.
+fn terraced_stroke(seed: Int) -> List<Point> {
+  var dice = random.new(seed)
+  var corners: List<Point> = [point(16, 100)]
+  var y = 100.0
+  for _ in 0..1 + dice.below(3) {
+    if dice.below(2) == 0 { corners.push(point(F64(40 + dice.below(200)), y)) }
+    y += F64(70 + dice.below(70))
+    corners.push(point(F64(40 + dice.below(200)), y))
+  }
+
+  corners.push(corners[corners.size - 1] + point(F64(dice.below(100)), 0))
+  curve.resampled(corners, 1_000).map(place => point(place.x.round(), place.y.round()))
+}
+
+fn is_within(reach: F64, line: [Point], other: [Point]) -> Bool {
+  line.all(place => other.any(near => (near - place).length() <= reach))
+}
+
+test "a bell follows the whole of any side that never rises" (seed: u32) {
+  stroke = terraced_stroke(seed)
+  made = cast(stroke)
+  outline = made.bell.rings.map(ring => {
+    point(F64(ring.radius), F64(ring.depth)) / microns_per_unit + point(0, made.crown_y)
+  })
+
+  expect is_within(0.01, [stroke[0], stroke[stroke.size - 1]], [outline[0], outline[lip]])
+
+  // A corner is rounded off by less than the gap between two rings.
+  gap = List.filled_by(lip, i => (outline[i + 1] - outline[i]).length()).max()
+    else panic("no rings")
+  expect is_within(gap, stroke, outline) and is_within(gap, outline, stroke)
+}
+
+test "any such side makes the same bell from either end, and on either hand" (seed: u32) {
+  stroke = terraced_stroke(seed)
+  expect cast(stroke.reversed()) == cast(stroke)
+  expect cast(stroke.map(place => point(-place.x, place.y))) == cast(stroke)
 }
