@@ -43,26 +43,31 @@ fn falling_side(stroke: [Point]) -> List<Point> {
   proved require every place in stroke { is_on_sheet(place) }
   claim is_side(result)
 
+  (onward, backward) = (fall(stroke), fall(stroke.reversed()))
+  if height(onward) >= height(backward) { onward } else { backward }
+}
+
+// Goes on from the first of the highest points. Rings can only be stacked, so it leaves out
+// whatever turns back up. A level line is followed outward, but not in, where it would close the
+// mouth.
+fn fall(stroke: [Point]) -> List<Point> {
+  proved require every place in stroke { is_on_sheet(place) }
+  claim is_side(result)
+
   if stroke.is_empty() { return [] }
   var top = 0
   for i, place in stroke {
     if place.y < stroke[top].y { top = i }
   }
 
-  onward = fall(stroke[top..])
-  backward = fall(stroke[..top + 1].reversed())
-  if height(onward) >= height(backward) { onward } else { backward }
-}
-
-// Rings can only be stacked, so this leaves out whatever isn't lower than all that came before it.
-fn fall(stroke: [Point]) -> List<Point> {
-  proved require every place in stroke { is_on_sheet(place) }
-  claim is_side(result)
-
   var side = List<Point>()
-  for place in stroke {
-    if side.last() is some(lowest) and place.y <= lowest.y { continue }
-    side.push(point(max(place.x.abs(), crown_radius), place.y))
+  for place in stroke[top..] {
+    next = point(max(place.x.abs(), crown_radius), place.y)
+    if side.last() is some(last) {
+      if next.y < last.y or (next.y == last.y and next.x <= last.x) { continue }
+    }
+
+    side.push(next)
   }
 
   side

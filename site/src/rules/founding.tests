@@ -22,6 +22,10 @@ test "a hook at the end of the stroke is left out" {
   expect cast(slope.list() + [point(260, 440)]) == cast(slope)
 }
 
+test "so is a level line across the mouth" {
+  expect cast(slope.list() + [point(100, 500), point(0, 500), point(-200, 500)]) == cast(slope)
+}
+
 test "a level brim is part of the bell, even on a narrow stem" {
   stem = each(100.0, 30.0)
   hat = [point(16, 100), point(stem, 400), point(300, 400)]
@@ -108,12 +112,14 @@ test "a bell follows the whole of any side that never rises" (seed: u32) {
     point(F64(ring.radius), F64(ring.depth)) / microns_per_unit + point(0, made.crown_y)
   })
 
-  expect is_within(0.01, [stroke[0], stroke[stroke.size - 1]], [outline[0], outline[lip]])
+  lowest_and_widest = stroke.max_by(place => 1_000.0 * place.y + place.x) else panic("no stroke")
+  expect is_within(0.01, [stroke[0], lowest_and_widest], [outline[0], outline[lip]])
 
-  // A corner is rounded off by less than the gap between two rings.
-  gap = List.filled_by(lip, i => (outline[i + 1] - outline[i]).length()).max()
-    else panic("no rings")
-  expect is_within(gap, stroke, outline) and is_within(gap, outline, stroke)
+  // Smoothing rounds a corner off, by less than one ring's share of the stroke.
+  length = List.filled_by(stroke.size - 1, i => stroke[i + 1] - stroke[i]).sum(it => it.length())
+  reach = length / F64(lip)
+  expect is_within(reach, stroke, curve.resampled(outline, 200))
+  expect is_within(reach, outline, stroke)
 }
 
 test "any such side makes the same bell from either end, and on either hand" (seed: u32) {
