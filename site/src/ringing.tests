@@ -93,6 +93,16 @@ test "the still point button silences each tone" {
   }
 }
 
+test "the still point button shows its silence after a finger has shaved the bell" {
+  tab = arrive()
+  cast(tab)
+  tab.tap(css("#tone-prime"))
+  tab.finger_down(css("#bell"), 155.0, 332.0)
+  tab.finger_up()
+  tab.tap("Strike its still point")
+  expect tab.texts(css(".tone:has(.silent) .name")) == ["Prime"]
+}
+
 test "a casting that's undone halfway never rings" {
   tab = arrive()
   tab.click("Church bell")
