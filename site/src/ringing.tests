@@ -1,4 +1,4 @@
-import test_tabs { becomes_true, css, wait }
+import test_tabs { BrowserTab, becomes_true, css, wait }
 import ./rules/tones { Partial }
 import ./sound/speaker { Speaker }
 import ./visitor { Ear, arrive, cast, draw, heard, paint_at, press_bell }
@@ -101,6 +101,44 @@ test "the still point button shows its silence after a finger has shaved the bel
   tab.finger_up()
   tab.tap("Strike its still point")
   expect tab.texts(css(".tone:has(.silent) .name")) == ["Prime"]
+}
+
+type Input = finger | keys | mouse
+
+// The mallet is on the left of the open bell, and the brush is on the right.
+fn pick_up_tool(tab: BrowserTab, input: Input, is_brush: Bool) {
+  x = if is_brush { 155.0 } else { -155.0 }
+  match input {
+    :finger => {
+      tab.finger_down(css("#bell"), x, 332.0)
+      tab.finger_up()
+    }
+    :keys => tab.press_in(css("#bell"), if is_brush { "right" } else { "left" })
+    :mouse => tab.point_at(css("#bell"), x, 332.0)
+  }
+}
+
+test "the button's blow is shown on the mark, whatever tool was left on the bell" {
+  set_time_limit(120s)
+  tab = arrive()
+  tab.set_reduced_motion(true)
+  cast(tab)
+  tab.click(css("#tone-prime"))
+  mark = tab.attribute(css(".still + .still path:first-child"), "d")
+  for input in Input.all {
+    for is_brush in [false, true] {
+      pick_up_tool(tab, input, is_brush)
+      expect if is_brush {
+        tab.count(css(".brush")) == 1
+      } else {
+        tab.attribute(css(".aim"), "d") != mark
+      }
+
+      tab.press_in("Strike its still point", "enter")
+      expect tab.attribute(css(".aim"), "d") == mark and tab.count(css(".brush")) == 0
+      expect tab.texts(css(".tone:has(.silent) .name")) == ["Prime"]
+    }
+  }
 }
 
 test "a casting that's undone halfway never rings" {
