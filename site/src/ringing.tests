@@ -124,10 +124,10 @@ test "the button's blow is shown on the mark, whatever tool was left on the bell
   tab.set_reduced_motion(true)
   cast(tab)
   tab.click(css("#tone-prime"))
-  mark = tab.attribute(css(".still + .still path:first-child"), "d")
   for input in Input.all {
     for is_brush in [false, true] {
       pick_up_tool(tab, input, is_brush)
+      mark = tab.attribute(css(".still + .still path:first-child"), "d")
       expect if is_brush {
         tab.count(css(".brush")) == 1
       } else {

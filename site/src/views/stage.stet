@@ -25,6 +25,14 @@ pub view Stage(bell: Bell) {
   // It's none unless the pointer has the brush.
   var hand: Hand? = none
   live wall = Section(bell, Camera.fitting(bell))
+  live struck_still_point: Spot? = bench.still_points.first_where(spot => spot == bench.last_blow)
+
+  // A finger or the keys leave their tool on the bell, where it would hide the button's blow.
+  task make_way {
+    restart on bench.times_rung
+
+    if @struck_still_point is some(spot) and @mallet != spot { put_tools_down() }
+  }
 
   // Shaving and Undo move the inside, so another ring may come to be under a resting pointer.
   task follow_wall {
@@ -120,7 +128,7 @@ pub view Stage(bell: Bell) {
     if lathe.next_cut is some(cut) { <BrushHead wall={@wall} ring={cut.ring}/> }
     if @mallet is some(spot) {
       <Mallet wall={@wall} spot={spot} x={@mallet_x}/>
-    } else if bench.last_blow is some(spot) and bench.still_points.has(spot) {
+    } else if @struck_still_point is some(spot) {
       <Mallet wall={@wall} spot={spot} x={-0.6 * @wall.outer[spot.ring].x}/>
     }
   </svg>
