@@ -117,6 +117,19 @@ test "Undo takes back one press of the brush, however long it was held" {
   expect listed(tab) == held and tab.is_disabled("Redo")
 }
 
+test "a press of Enter is over once Tab has taken the focus away" {
+  tab = start_tuning()
+  tab.click("Coarse")
+  tab.point_at(css("#bell"), waist_x, waist_y)
+  tab.focus(css("#bell"))
+  tab.key_down("enter")
+  tab.press("tab")
+  tab.key_up("enter")
+  tab.press_in(css("#bell"), "enter")
+  tab.click("Undo")
+  expect listed(tab) == pitches_of(shaved_at_waist(1, brush: :coarse))
+}
+
 test "a tuned bell isn't lost to Draw another, or to a reload" {
   tab = start_tuning()
   press_bell(tab, waist_x, waist_y)
