@@ -130,6 +130,44 @@ test "a press of Enter is over once Tab has taken the focus away" {
   expect listed(tab) == pitches_of(shaved_at_waist(1, brush: :coarse))
 }
 
+type Ending = button_up | dragged_off | finger_up | interrupted | key_up | focus_lost | closed
+
+// Makes one pass at the waist.
+fn press_until(tab: BrowserTab, ending: Ending) {
+  tab.point_at(css("#bell"), waist_x, waist_y)
+  tab.focus(css("#bell"))
+  match ending {
+    :button_up | :dragged_off => tab.pointer_down()
+    :finger_up | :interrupted => tab.finger_down(css("#bell"), waist_x, waist_y)
+    :key_up | :focus_lost | :closed => tab.key_down("enter")
+  }
+
+  if ending == :dragged_off { tab.point_at(css("h1"), 5.0, 5.0) }
+  if ending == :focus_lost { tab.click("Coarse") }
+  if ending == :closed {
+    for _ in 0..2 { tab.click(css("#tone-hum")) }
+  }
+
+  match ending {
+    :button_up | :dragged_off => tab.pointer_up()
+    :finger_up => tab.finger_up()
+    :interrupted => tab.cancel_touch()
+    :key_up | :focus_lost | :closed => tab.key_up("enter")
+  }
+}
+
+test "each press of the brush is one step to undo, however it ends" {
+  set_time_limit(120s)
+  tab = start_tuning()
+  tab.click("Coarse")
+  for ending in Ending.all { press_until(tab, ending) }
+  press_bell(tab, waist_x, waist_y)
+  for passes in reverse 0..=Ending.all.size {
+    tab.press("ctrl+z")
+    expect listed(tab) == pitches_of(shaved_at_waist(passes, brush: :coarse))
+  }
+}
+
 test "a tuned bell isn't lost to Draw another, or to a reload" {
   tab = start_tuning()
   press_bell(tab, waist_x, waist_y)
