@@ -120,6 +120,7 @@ pub view Stage(bell: Bell) {
     on.keydown.right.prevent={move_by_keys(0, true)}
     on.keydown.enter={use_tool()}
     on.keyup={if event.key == "Enter" { lathe.lift() }}
+    on.blur={lathe.lift()}
     on.contextmenu={event.prevent_default()}
   >
     <Hanger crown={@wall.outer[0]}/>
