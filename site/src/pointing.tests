@@ -93,6 +93,12 @@ test "the brush finds the lily's narrow band" {
   expect caption_at(tab, 49.0, 478.0) == "The wall is 35.7 mm here. A pass moves the nominal −4.9¢."
 }
 
+test "a pointer that slips just under the lily's band has the lip" {
+  tab = open_bell(:lily, :nominal)
+  tab.point_at(css("#bell"), 20.0, 490.0)
+  expect_shown(tab, samples.cast(:lily), Cut { ring: 32, brush: :fine })
+}
+
 test "the brush finds the bands under the bowl's dome" {
   tab = open_bell(:bowl, :hum)
   expect caption_at(tab, 46.0, 192.0) == "The wall is 34.4 mm here. A pass moves the hum −1.0¢."
