@@ -16,7 +16,7 @@ const steps_per_ring = 10
 const paint_above = 0.5
 const paint_below = 0.7
 
-type Sight = cut_edge | inside(rings_down: F64) | elsewhere
+type Sight = cut_edge | inside(rings_down: F64) | mouth | elsewhere
 
 fn traced(face: [Point]) -> List<Point> {
   List.filled_by(lip * steps_per_ring + 1, i => curve.along(face, F64(i) / F64(steps_per_ring)))
@@ -48,6 +48,12 @@ fn first_crossing(face: [Point], place: Point) -> Sight? {
   none
 }
 
+fn is_under_lip(face: [Point], place: Point) -> Bool {
+  rim = face[face.size - 1]
+  is_between(face, section.mirrored(face), place)
+    and place.x.hypot((rim.y - place.y) / tilt) < rim.x
+}
+
 fn sight(outer: [Point], inner: [Point], place: Point) -> Sight {
   if is_between(outer, inner, place) { return :cut_edge }
   for face in [inner, outer] {
@@ -58,7 +64,7 @@ fn sight(outer: [Point], inner: [Point], place: Point) -> Sight {
     }
   }
 
-  :elsewhere
+  if is_under_lip(inner, place) or is_under_lip(outer, place) { :mouth } else { :elsewhere }
 }
 
 fn nearest_ring(wall: Section, place: Point) -> Int? {
@@ -83,6 +89,8 @@ fn expect_brush_follows_eye(bell: Bell, seed: Int) {
       found = ring_under(wall, place)
       if depths is [least, _, _, most] {
         expect found is some(at) and least - paint_below <= F64(at) <= most + paint_above
+      } else if sights.has(:mouth) {
+        if sights.all(it => it == :mouth) { expect found == lip }
       } else if sights.all(it => it == :cut_edge) or (place == on_bar and depths.is_empty()) {
         expect found == nearest_ring(wall, place)
       }
