@@ -32,7 +32,8 @@ pub fn spot_under(wall: Section, pointer: Point, still_points: [Spot] = []) -> S
 }
 
 // The ring for the brush, from anywhere in the bell's open half, or just outside it. On the inside
-// it's the ring that's painted there, and elsewhere it's the nearest one on the cut edge.
+// it's the ring that's painted there, or the lip in the empty mouth. Elsewhere it's the nearest one
+// on the cut edge.
 pub fn ring_under(wall: Section, pointer: Point) -> RingIndex? {
   if pointer.x <= 0.0 { return none }
   painted = Solid { wall }.ring_inside_at(pointer)

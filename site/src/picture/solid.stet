@@ -45,7 +45,7 @@ pub fn Solid.paint(self, pen: CanvasRenderingContext2D) {
 }
 
 // The ring that `paint` leaves showing at a place on the inside of an open bell, right of the axis.
-// It's none on the cut edge, and wherever the inside isn't.
+// The empty mouth counts as the lip. It's none on the cut edge, and wherever the inside isn't.
 pub fn Solid.ring_inside_at(self, place: Point) -> RingIndex? {
   (outside, inside) = (slices(@wall.outer), slices(@wall.inner))
   if curve.encloses(@profile(outside + inside.reversed(), 0.0), place) { return none }
@@ -53,12 +53,18 @@ pub fn Solid.ring_inside_at(self, place: Point) -> RingIndex? {
 
   // Under a lip that turns inward, the outer face shows past the end of the inner one. It also
   // shows beside the hanger, but that's the crown, and not the inside.
-  if place.y < @wall.inner[0].y { none } else { @far_ring_at(outside, place) }
+  if place.y < @wall.inner[0].y { return none }
+  if @far_ring_at(outside, place) is some(ring) { return ring }
+  if @is_seen_through(inside, place) or @is_seen_through(outside, place) { lip } else { none }
+}
+
+fn Solid.is_seen_through(self, face: [Slice], place: Point) -> Bool {
+  curve.encloses(@opening(face), place)
 }
 
 // Where bands overlap, the one that's nearest the crown is painted on top.
 fn Solid.far_ring_at(self, face: [Slice], place: Point) -> RingIndex? {
-  if not curve.encloses(@opening(face), place) { return none }
+  if not @is_seen_through(face, place) { return none }
   top = try @bands(face, 0.0, pi).find_where(band => curve.encloses(band, place))
   (top + slices_per_ring / 2) / slices_per_ring
 }
