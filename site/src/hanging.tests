@@ -73,11 +73,11 @@ test "two melted bells can both be put back, while another tab melts a third" {
   expect notes(first) == "A3 A4" and notes(second) == "A3 A4"
 }
 
-test "a bell still hangs for now if the browser can't save it" {
+test "a bell that the browser can't save hangs for now, and stays on the bench too" {
   tab = arrive()
   tab.set_storage_full(true)
   hang(tab, "Bowl")
-  expect notes(tab) == "B♭3"
+  expect notes(tab) == "B♭3" and tab.is_visible("A bell in B♭3")
 }
 
 fn hang_scale(tab: BrowserTab) {
