@@ -128,6 +128,24 @@ test "a bell stays on the bench if another tab has filled the row unseen" {
   expect tab.is_visible("The row is full. Melt a bell down to make room.")
 }
 
+type Obstacle = nothing | row_filled_unseen | row_damaged_unseen | storage_full
+
+test "a bell leaves the bench exactly when the saved row has it" {
+  set_time_limit(120s)
+  bowl = json.encode(samples.cast(:bowl))
+  tab = arrive_with(bench: saved_bench(bowl))
+  full = saved_row(List.filled_by(16, id => id), json.encode(tube()))
+  match each(Obstacle.all) {
+    :nothing => {}
+    :row_filled_unseen => tab.store(:local, "row", full, is_heard: false)
+    :row_damaged_unseen => tab.store(:local, "row", damaged_row(:wrong_shape), is_heard: false)
+    :storage_full => tab.set_storage_full(true)
+  }
+
+  tab.click(each("Hang it up", "Hang a scale"))
+  expect listed(tab).is_empty() == (tab.stored(:local, "row") else "").contains(bowl)
+}
+
 test "a bell that's too small for a scale says so, and stays on the bench" {
   needle = tube(radius: 1_000)
   tab = arrive_with(bench: saved_bench(json.encode(needle)))
