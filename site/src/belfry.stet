@@ -2,6 +2,7 @@
 import storage
 import widgets/toasts
 import ./bench
+import ./rules/bell { Bell }
 import ./rules/music { Piece }
 import ./rules/octave
 import ./rules/row { Hung, Row }
@@ -33,17 +34,20 @@ pub fn ring_at(place: Int) {
 // Moves the bench's bell to the row, which leaves the sheet ready for the next.
 pub fn hang_bell() {
   finished = copy (bench.bell else return)
-  if not @saved.change(it => it.hang([finished])) { return }
-  bench.put(none)
-  ring_at(@hung.size - 1)
+  if hang_from_bench([finished]) { ring_at(@hung.size - 1) }
 }
 
 pub fn hang_octave() {
   bells =
     octave.of(bench.bell else return) else return toasts.show("This bell is too small to copy.")
-  if not @saved.change(it => it.hang(bells)) { return }
-  bench.put(none)
-  ring_from(@hung.size - bells.size)
+  if hang_from_bench(bells) { ring_from(@hung.size - bells.size) }
+}
+
+// Returns false if they don't fit. The bench keeps its copy unless the row has been saved.
+fn hang_from_bench(bells: [Bell]) -> Bool {
+  if not @saved.change(it => it.hang(bells)) { return false }
+  if not @saved.has_failed { bench.put(none) }
+  true
 }
 
 action ring_from(first: Int) {
