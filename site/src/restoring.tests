@@ -1,6 +1,6 @@
 // What the page makes of a saved row or bench that's damaged, or was edited by hand.
 import json
-import test_tabs { BrowserTab, TabStorageArea, css, open_blank_tab }
+import test_tabs { BrowserTab, TabStorageArea, css, open_blank_tab, role }
 import ./rules/bell { Cut, lip }
 import ./rules/samples { extreme_rings, odd_bell, tube }
 import ./sound/speaker { Speaker }
@@ -53,6 +53,10 @@ fn arrive_with(row: Str? = none, bench: Str? = none) -> BrowserTab {
   tab
 }
 
+fn alerts(tab: BrowserTab) -> Text { tab.texts(role(:alert)).join("") }
+
+const row_is_unread = "Your saved row of bells couldn't be read."
+
 test "a row and a bench that were saved whole are read" {
   tab = arrive_with(
     row: saved_row(List.filled_by(16, id => id), json.encode(tube())),
@@ -85,6 +89,21 @@ test "a damaged bench gives a clean sheet that works, and spares the row" {
   tab.click("Bowl")
   tab.reload()
   expect listed(tab) == pitches_of(samples.cast(:bowl)) and notes(tab) == "A3"
+}
+
+test "a row with one damaged bell doesn't vanish without a word" {
+  tab = arrive_with(row: saved_row([0], damaged_bell(:hole)))
+  expect alerts(tab) == row_is_unread
+}
+
+test "a bench that can't be saved says so, once there's a bell on it" {
+  tab = open_blank_tab()
+  tab.set_storage_full(true)
+  tab.set_reduced_motion(true)
+  tab.visit("/")
+  expect alerts(tab) == ""
+  tab.click("Bowl")
+  expect alerts(tab).starts_with("Your changes couldn't be saved on this device.")
 }
 
 test "a bell that no stroke could make is still rung, opened, shaved and hung" {
