@@ -56,6 +56,7 @@ fn arrive_with(row: Str? = none, bench: Str? = none) -> BrowserTab {
 fn alerts(tab: BrowserTab) -> Text { tab.texts(role(:alert)).join("") }
 
 const row_is_unread = "Your saved row of bells couldn't be read."
+const bench_is_unread = "The bell that was on the bench couldn't be read."
 
 test "a row and a bench that were saved whole are read" {
   tab = arrive_with(
@@ -63,6 +64,7 @@ test "a row and a bench that were saved whole are read" {
     bench: saved_bench(json.encode(tube())),
   )
   expect tab.count(css(".bell-note")) == 16 and listed(tab) == pitches_of(tube())
+  expect alerts(tab) == ""
 }
 
 test "a damaged row starts empty, spares the bench, and is set aside when a bell is hung" {
@@ -73,8 +75,9 @@ test "a damaged row starts empty, spares the bench, and is set aside when a bell
   )
   tab = arrive_with(row: damaged, bench: saved_bench(json.encode(samples.cast(:church))))
   expect tab.is_visible("Finished bells hang here, ready to play.")
-  expect tab.stored(:local, "row") == damaged
+  expect tab.stored(:local, "row") == damaged and alerts(tab) == row_is_unread
   tab.click("Hang it up")
+  expect alerts(tab) == ""
   tab.reload()
   expect notes(tab) == "A3" and tab.stored(:local, "row.unread") == damaged
 }
@@ -86,7 +89,9 @@ test "a damaged bench gives a clean sheet that works, and spares the row" {
     bench: saved_bench(damaged_bell(each(BellDamage.all))),
   )
   expect tab.count(css("#sheet")) == 1 and notes(tab) == "A3"
+  expect alerts(tab) == bench_is_unread
   tab.click("Bowl")
+  expect alerts(tab) == ""
   tab.reload()
   expect listed(tab) == pitches_of(samples.cast(:bowl)) and notes(tab) == "A3"
 }
