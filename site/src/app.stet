@@ -1,5 +1,6 @@
 import widgets/toasts { ToastList }
 import widgets/tooltips { Tooltips }
+import ./belfry
 import ./bench
 import ./keys
 import ./sound/speaker { BrowserSpeaker, Speaker }
@@ -28,11 +29,7 @@ view Page() {
         </div>
       </div>
       <aside>
-        if speaker.is_unavailable {
-          <p class="refusal" role="alert">
-            "This browser won't play the bells. Their sound needs Web Audio, over https."
-          </p>
-        }
+        <Troubles/>
         if bench.bell is some(bell) and bench.casting_at is none {
           <Panel bell={bell}/>
         } else {
@@ -44,4 +41,18 @@ view Page() {
     <ToastList/>
     <Tooltips/>
   </div>
+}
+
+view Troubles() {
+  if speaker.is_unavailable {
+    <p class="refusal" role="alert">
+      "This browser won't play the bells. Their sound needs Web Audio, over https."
+    </p>
+  }
+  if belfry.is_unreadable {
+    <p class="refusal" role="alert">"Your saved row of bells couldn't be read."</p>
+  }
+  if bench.is_unreadable {
+    <p class="refusal" role="alert">"The bell that was on the bench couldn't be read."</p>
+  }
 }

@@ -14,6 +14,7 @@ live saved = storage.slot("row", Row())
 
 pub live hung: List<Hung> = @saved.value.hung
 pub live free_hooks = @saved.value.free_hooks()
+pub live is_unreadable = @saved.is_unreadable
 
 // How often each bell has rung, by its id. A bell swings when its count changes.
 pub var times_rung = Map<Int, Int>()

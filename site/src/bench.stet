@@ -13,7 +13,8 @@ import ./sound/speaker { Speaker }
 data Kept is Json { bell: Bell? = none }
 
 // Each tab has its own bench, which outlasts a reload.
-live kept = storage.slot("bench", Kept {}, area: :session, shows_notice: false)
+live kept = storage.slot("bench", Kept {}, area: :session)
+pub live is_unreadable = @kept.is_unreadable
 
 // While there's none, the page shows the sheet to draw on.
 pub var bell: Bell? = @kept.value.bell
@@ -44,7 +45,7 @@ pub live still_points: List<Spot> = if @chosen_tone is some(tone) {
 task keep {
   restart on @bell
 
-  @kept.set(Kept { bell: @bell })
+  if @bell != @kept.value.bell { @kept.set(Kept { bell: @bell }) }
 }
 
 pub fn cast(stroke: [Point]) {
