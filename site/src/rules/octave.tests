@@ -1,5 +1,6 @@
+import ./bell { Cut }
 import ./pitch
-import ./samples { cast, tube }
+import ./samples { cast, drawn, tube }
 import ./tones { Partial }
 
 test "a large bell starts its scale, and a small one ends it" {
@@ -19,3 +20,13 @@ test "every tone of each copy is within a tenth of a cent of its step" {
 }
 
 test "a wall of one micron survives being halved" { expect of(tube(wall: 1))?.size == 8 }
+
+fn shaved_until_refused(take bell: Bell, cut: Cut) -> Bell {
+  loop { bell = bell.shaved(cut) else return bell }
+}
+
+// Its copies would be F2, G♯2, B2, C♯3, E3, G3, A3 and F3.
+test "a bell whose lip hangs by a few microns isn't copied into wrong notes" {
+  fresh = drawn(427) else panic("it can be cast")
+  expect of(shaved_until_refused(fresh, Cut { ring: 31, brush: :fine })) is none
+}
