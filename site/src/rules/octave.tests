@@ -1,4 +1,5 @@
 import ./bell { Cut }
+import ./patterns { Pattern }
 import ./pitch
 import ./samples { cast, drawn, tube }
 import ./tones { Partial }
@@ -29,4 +30,31 @@ fn shaved_until_refused(take bell: Bell, cut: Cut) -> Bell {
 test "a bell whose lip hangs by a few microns isn't copied into wrong notes" {
   fresh = drawn(427) else panic("it can be cast")
   expect of(shaved_until_refused(fresh, Cut { ring: 31, brush: :fine })) is none
+}
+
+fn expect_true_scale(bell: Bell) {
+  bells = of(bell) else panic("it has no scale")
+  own_step = if bells[0] == bell { 0 } else { 12 }
+  for i, step in [0, 2, 4, 5, 7, 9, 11, 12] {
+    for partial in Partial.all {
+      (from, to) = (tones.millihertz(bell, partial), tones.millihertz(bells[i], partial))
+      expect pitch.cents_between(from, to).is_near(100.0 * F64(step - own_step), 20.0)
+    }
+  }
+}
+
+test "any scale is in tune, and only a wall of foil has none" (seed: u32) {
+  fresh = drawn(seed) else return
+  expect_true_scale(fresh)
+
+  // A thin wall matters most by the lip.
+  for ring in [Int(seed) % ring_count, 30, 31] {
+    bell = shaved_until_refused(fresh, Cut { ring, brush: :fine })
+    if of(bell) is not none or bell.rings.all(it => it.wall >= 200) { expect_true_scale(bell) }
+  }
+}
+
+test "a pattern still has its scale after the fine brush has done its worst at any one ring" {
+  cut = Cut { ring: each(0..ring_count), brush: :fine }
+  expect_true_scale(shaved_until_refused(cast(each(Pattern.all)), cut))
 }
