@@ -174,6 +174,6 @@ test "a bell that's too small for a scale says so, and stays on the bench" {
   needle = tube(radius: 1_000)
   tab = arrive_with(bench: saved_bench(json.encode(needle)))
   tab.click("Hang a scale")
-  expect tab.is_visible("This bell is too small to copy.")
+  expect tab.is_visible("This bell is too small or too thin to copy in tune.")
   expect notes(tab) == "" and listed(tab) == pitches_of(needle)
 }
