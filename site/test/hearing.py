@@ -2,6 +2,7 @@
 """Listens to what the built site sends to the loudspeaker, which no page test can hear."""
 import os
 import pathlib
+import time
 
 from support.chromium import INSECURE_HOST, browsing, wait_for
 
@@ -64,6 +65,33 @@ def test_a_key_or_a_finger_starts_the_sound_on_a_later_visit(browser):
         tab = browser.open_tab(MICROPHONE)
         ring(tab)
         hear(tab, [HUM_HERTZ], above=LOUD)
+
+
+def peak_of_chord(tab, keys):
+    """Presses the keys in one instant, and listens for a second."""
+    tab.evaluate(f"""for (const key of "{keys}") {{
+        const press = new KeyboardEvent("keydown", {{ key, bubbles: true }});
+        document.querySelector("main").dispatchEvent(press);
+    }}""")
+    peaks = []
+    for _ in range(10):
+        time.sleep(0.1)
+        peaks.append(tab.evaluate("microphone.peak()"))
+    return max(peaks)
+
+
+def test_a_whole_row_at_once_does_not_clip(browser):
+    for _ in range(2):
+        cast_church_bell(browser).click("Hang a scale")
+    tab = browser.open_tab(MICROPHONE)
+    wait_for("the row", lambda: len(tab.texts(".bell-note")) == 16)
+
+    # A compressor is slowest to act after a hush.
+    tab.press("8")
+    hear(tab, [2 * HUM_HERTZ])
+    wait_for("a hush", lambda: tab.evaluate("microphone.peak()") < 0.1)
+    peak = wait_for("the chord", lambda: peak_of_chord(tab, "12345678qwertyui"), lambda it: it > 0.3)
+    assert peak < 1, peak
 
 
 def expect_notice(tab):
