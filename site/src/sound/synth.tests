@@ -82,3 +82,10 @@ test "every sound is heard, and then dies away to nothing" {
   _ = listen(edit synth, samples: 80_000)
   expect listen(edit synth).all(sample => sample == 0.0)
 }
+
+test "no pile of sounds goes past full scale" (pitches: List<u8>, noises: List<Noise>) {
+  var synth = Synth(test_rate)
+  for id, pitch in pitches { synth.start(one_tone(:hung(id), 100 + Int(pitch))) }
+  for noise in noises { synth.start(:noise(noise)) }
+  expect listen(edit synth, samples: 400).all(sample => sample.abs() <= 1.0)
+}
