@@ -8,6 +8,9 @@ import /site/src/rules/tones { full_sway }
 const inaudible = 1e-5
 const lowest_hertz = 20.0
 
+// This leaves room for the echo that's added later.
+const loudest_sample = 0.7
+
 pub type Source = bench | hung(id: Int)
 
 pub table Noise | loudness: F64 | hertz: F64 | seconds: F64 {
@@ -33,6 +36,7 @@ pub type Synth {
   waves: List<Wave> = [],
   hisses: List<Hiss> = [],
   song: Song = Song {},
+  recent_peak: F64 = 0.0,
   dice: random.Rng = random.new(1),
 }
 
@@ -87,11 +91,15 @@ fn Synth.can_play(self, hertz: F64) -> Bool { lowest_hertz <= hertz <= 0.45 * @r
 fn Synth.fade_over(self, seconds: F64) -> F64 { (-1.0 / (seconds * @rate)).exp() }
 
 pub fn Synth.fill(edit self, edit block: [F32]) {
+  recovery = @fade_over(0.1)
   for edit sample in block {
     var sum = @song.next(@rate)
     for edit wave in @waves { sum += wave.next() }
     for edit hiss in @hisses { sum += hiss.next(2.0 * @dice.float() - 1.0) }
-    sample = F32(sum)
+
+    // A chord is turned down at once, since the compressor would let its first peak through.
+    @recent_peak = max(max(sum.abs(), @recent_peak * recovery), loudest_sample)
+    sample = F32(sum * loudest_sample / @recent_peak)
   }
 
   @waves.retain(wave => wave.x.abs() + wave.y.abs() > inaudible)
