@@ -117,6 +117,11 @@ pub fn sweet_spot(tones: [Tone]) -> Spot {
   claim never panics
   claim if any sway in tones[0].sways { sway != 0 } { not is_still(tones[0], result) }
 
+  // It's also loud enough to hear, which isn't so of every place that moves.
+  claim if any sway in tones[0].sways { sway.abs() == full_sway } {
+    8 * loudness(tones[0], result) >= full_sway
+  }
+
   rings = List.filled_by(ring_count, ring => RingIndex(ring))
   best = rings.max_by(
     ring => Int(tones[0].sways[ring]).abs() * tones.sum(tone => Int(tone.sways[ring]).abs())
