@@ -39,8 +39,8 @@ pub fn hang_bell() {
 }
 
 pub fn hang_octave() {
-  bells =
-    octave.of(bench.bell else return) else return toasts.show("This bell is too small or too thin to copy in tune.")
+  bells = octave.of(bench.bell else return)
+    else return toasts.show("This bell is too small or too thin to copy in tune.")
   if hang_from_bench(bells) { ring_from(@hung.size - bells.size) }
 }
 
