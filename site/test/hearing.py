@@ -1,10 +1,9 @@
 #!/usr/bin/env -S python3 -B
 """Listens to what the built site sends to the loudspeaker, which no page test can hear."""
-import os
 import pathlib
 import time
 
-from support.chromium import INSECURE_HOST, browsing, wait_for
+from support.chromium import INSECURE_HOST, run_tests, wait_for
 
 MICROPHONE = (pathlib.Path(__file__).parent / "support/microphone.js").read_text()
 NOTICE = "This browser won't play the bells. Their sound needs Web Audio, over https."
@@ -111,8 +110,4 @@ def test_so_is_a_visitor_over_plain_http(browser):
 
 
 if __name__ == "__main__":
-    for name, test in list(globals().items()):
-        if name.startswith("test_"):
-            print(name, flush=True)
-            with browsing(os.environ["SITE"]) as browser:
-                test(browser)
+    run_tests(globals())

@@ -5,6 +5,7 @@ import http.server
 import json
 import os
 import shutil
+import signal
 import subprocess
 import tempfile
 import threading
@@ -63,16 +64,40 @@ def command_line(profile):
 def browsing(site):
     """Gives a browser that has never been used."""
     with serving(site) as port, tempfile.TemporaryDirectory(ignore_cleanup_errors=True) as profile:
-        # Chromium talks on descriptors 3 and 4, and quits when they close.
-        shell = ["sh", "-c", 'exec "$@" 3<&0 4>&1 </dev/null >/dev/null 2>&1', "sh"]
-        pipe = subprocess.PIPE
-        with subprocess.Popen(shell + command_line(profile), stdin=pipe, stdout=pipe) as process:
-            yield Browser(process, port)
+        browser = Browser(profile, port)
+        try:
+            yield browser
+        finally:
+            browser.process.communicate()
+
+
+def run_tests(names):
+    """Gives each function whose name starts with test_ a browser of its own."""
+    for name, test in list(names.items()):
+        if name.startswith("test_"):
+            print(name, flush=True)
+            with browsing(os.environ["SITE"]) as browser:
+                test(browser)
 
 
 class Browser:
-    def __init__(self, process, port):
-        self.process, self.port, self.last_id = process, port, 0
+    def __init__(self, profile, port):
+        self.profile, self.port, self.last_id = profile, port, 0
+        self.start()
+
+    def start(self):
+        # Chromium talks on descriptors 3 and 4, and quits when they close.
+        shell = ["sh", "-c", 'exec "$@" 3<&0 4>&1 </dev/null >/dev/null 2>&1', "sh"]
+        pipe = subprocess.PIPE
+        self.process = subprocess.Popen(
+            shell + command_line(self.profile), stdin=pipe, stdout=pipe, start_new_session=True
+        )
+
+    def kill_and_restart(self):
+        """None of its processes gets a chance to finish writing."""
+        os.killpg(self.process.pid, signal.SIGKILL)
+        self.process.communicate()
+        self.start()
 
     def call(self, method, session=None, **params):
         self.last_id += 1
