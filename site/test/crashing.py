@@ -13,6 +13,23 @@ def hang(tab, pattern):
     tab.click("Hang it up")
 
 
+def hang_scale(tab):
+    tab.click("Temple bell")
+    tab.click("Hang a scale")
+
+
+def swap_first_two(tab):
+    tab.evaluate("document.querySelector('.hooks button').focus()")
+    for key in [" ", "ArrowRight", " "]:
+        tab.press(key)
+
+
+def melt_and_put_back(tab):
+    tab.click("Melt down the A3 bell")
+    time.sleep(GRACE)
+    tab.click("Put it back")
+
+
 def crash(browser):
     time.sleep(GRACE)
     browser.kill_and_restart()
@@ -30,6 +47,23 @@ def test_a_bell_that_was_hung_soon_after_another_is_still_there(browser):
     time.sleep(7)
     hang(tab, "Bowl")
     expect_row(crash(browser), "A3 B♭3")
+
+
+def test_each_kind_of_change_to_the_row_outlasts_a_crash(browser):
+    tab = browser.open_tab()
+    for change, notes in [
+        (lambda tab: hang(tab, "Church bell"), "A3"),
+        (lambda tab: hang(tab, "Lily"), "A3 A4"),
+        (swap_first_two, "A4 A3"),
+        (melt_and_put_back, "A4 A3"),
+        (lambda tab: tab.click("Melt down the A3 bell"), "A4"),
+        (lambda tab: tab.click("Melt down the A4 bell"), ""),
+        (hang_scale, "F3 G3 A3 B♭3 C4 D4 E4 F4"),
+    ]:
+        change(tab)
+        expect_row(tab, notes)
+        tab = crash(browser)
+        expect_row(tab, notes)
 
 
 if __name__ == "__main__":

@@ -149,7 +149,7 @@ class Tab:
     def middle_of_button(self, text):
         return wait_for(f"the button {text}", lambda: self.evaluate(f"""{{
             const button = [...document.querySelectorAll("button")]
-                .find(it => it.textContent.startsWith({json.dumps(text)}));
+                .find(it => (it.ariaLabel ?? it.textContent).startsWith({json.dumps(text)}));
             button?.scrollIntoView({{ block: "center" }});
             const box = button?.getBoundingClientRect();
             box && {{ x: box.x + box.width / 2, y: box.y + box.height / 2 }};
