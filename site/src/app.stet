@@ -1,8 +1,8 @@
 import widgets/toasts { ToastList }
 import widgets/tooltips { Tooltips }
-import ./belfry
 import ./bench
 import ./keys
+import ./saved_row
 import ./sound/speaker { BrowserSpeaker, Speaker }
 import ./views/bell_row { BellRow }
 import ./views/casting { Casting }
@@ -49,7 +49,7 @@ view Troubles() {
       "This browser won't play the bells. Their sound needs Web Audio, over https."
     </p>
   }
-  if belfry.is_unreadable {
+  if saved_row.is_unreadable {
     <p class="refusal" role="alert">"Your saved row of bells couldn't be read."</p>
   }
   if bench.is_unreadable {

@@ -1,20 +1,17 @@
 // The finished bells, which are kept in the browser.
-import storage
 import widgets/toasts
 import ./bench
 import ./rules/bell { Bell }
 import ./rules/music { Piece }
 import ./rules/octave
-import ./rules/row { Hung, Row }
+import ./rules/row { Hung }
 import ./rules/striking
 import ./rules/tones
+import ./saved_row
 import ./sound/speaker { Speaker }
 
-live saved = storage.slot("row", Row())
-
-pub live hung: List<Hung> = @saved.value.hung
-pub live free_hooks = @saved.value.free_hooks()
-pub live is_unreadable = @saved.is_unreadable
+pub live hung: List<Hung> = saved_row.value.hung
+pub live free_hooks = saved_row.value.free_hooks()
 
 // How often each bell has rung, by its id. A bell swings when its count changes.
 pub var times_rung = Map<Int, Int>()
@@ -46,8 +43,8 @@ pub fn hang_octave() {
 
 // Returns false if they don't fit. The bench keeps its copy unless the row has been saved.
 fn hang_from_bench(bells: [Bell]) -> Bool {
-  if not @saved.change(it => it.hang(bells)) { return false }
-  if not @saved.has_failed { bench.put(none) }
+  if not saved_row.change(it => it.hang(bells)) { return false }
+  if not saved_row.has_failed { bench.put(none) }
   true
 }
 
@@ -77,14 +74,14 @@ task perform {
   @playing = none
 }
 
-pub fn move(id: Int, place: Size) { @saved.change(it => it.move(id, place)) }
+pub fn move(id: Int, place: Size) { saved_row.change(it => it.move(id, place)) }
 
 pub action melt(id: Int) {
   overlap if running
 
-  (melted, place) = @saved.change(it => it.take_down(id)) else return
+  (melted, place) = saved_row.change(it => it.take_down(id)) else return
   if not await toasts.show_with_button("The bell is melted down.", "Put it back") { return }
-  if @saved.change(it => it.put_back(melted, place)) { return }
+  if saved_row.change(it => it.put_back(melted, place)) { return }
   bench.put(melted)
   toasts.show("The row is full, so it's on the bench.")
 }

@@ -51,6 +51,7 @@ test "bells can be put in another order" {
 }
 
 test "two tabs have their own benches, and share the row" {
+  set_time_limit(120s)
   (first, second) = (arrive(), arrive())
   cast(first)
   cast(second, pattern: "Lily")

@@ -1,7 +1,8 @@
 // What the page makes of a saved row or bench that's damaged, or was edited by hand.
 import json
-import test_tabs { BrowserTab, TabStorageArea, css, open_blank_tab, role }
+import test_tabs { BrowserTab, TabStorageArea, css, open_blank_tab, open_tab, role }
 import ./rules/bell { Cut, lip }
+import ./rules/patterns { Pattern }
 import ./rules/samples { extreme_rings, odd_bell, tube }
 import ./sound/speaker { Speaker }
 import ./visitor { Ear, heard, listed, notes, pitches_of }
@@ -38,18 +39,37 @@ fn damaged_row(damage: RowDamage) -> Text {
 
 // The same bell hangs under each id.
 fn saved_row(ids: [Int], bell: Str, next_id: Int = 20) -> Text {
-  hung = ids.map(id => `{"id":ID,"bell":BELL}`.replace("ID", "{id}").replace("BELL", bell))
+  row_text(ids.map(id => (id, Text(bell))), next_id)
+}
+
+// The bells' ids count up from 0.
+fn row_of(bells: [Text]) -> Text {
+  row_text(List.filled_by(bells.size, id => (id, copy bells[id])), bells.size)
+}
+
+fn row_text(entries: [(Int, Text)], next_id: Int) -> Text {
+  hung =
+    entries.map(((id, bell)) => `{"id":ID,"bell":BELL}`.replace("ID", "{id}").replace("BELL", bell))
   `{"hung":[HUNG],"next_id":NEXT}`.replace("NEXT", "{next_id}").replace("HUNG", hung.join(","))
+}
+
+// A3, B♭3 and A4.
+fn three_bells() -> List<Text> {
+  [Pattern.church, Pattern.bowl, Pattern.lily].map(pattern => json.encode(samples.cast(pattern)))
 }
 
 fn saved_bench(bell: Str) -> Text { `{"bell":BELL}`.replace("BELL", bell) }
 
-fn arrive_with(row: Str? = none, bench: Str? = none) -> BrowserTab {
-  tab = open_blank_tab()
-  tab.store(:local, "row", row)
-  tab.store(:session, "bench", bench)
+// Earlier versions of the page kept the row in :local.
+const row_areas: List<TabStorageArea> = [:unsent, :local]
+
+fn arrive_with(row: Str? = none, bench: Str? = none, area: TabStorageArea = :unsent) -> BrowserTab {
+  // Only an open page can find the keys of :unsent.
+  tab = open_tab("/")
+  tab.store(area, "row", row, is_heard: false)
+  tab.store(:session, "bench", bench, is_heard: false)
   tab.set_reduced_motion(true)
-  tab.visit("/")
+  tab.reload()
   tab
 }
 
@@ -67,19 +87,60 @@ test "a row and a bench that were saved whole are read" {
   expect alerts(tab) == ""
 }
 
+test "a row that an earlier version saved opens whole, and its melted bells stay melted" {
+  tab = arrive_with(row: row_of(three_bells()), area: :local)
+  expect notes(tab) == "A3 B♭3 A4" and alerts(tab) == ""
+  tab.press("2")
+  expect heard().last() == pitches_of(samples.cast(:bowl))
+  for note in ["A3", "B♭3", "A4"] { tab.click("Melt down the {note} bell") }
+  tab.reload()
+  expect notes(tab) == "" and alerts(tab) == ""
+
+  // Not even damage to the new row brings them back.
+  tab.store(:unsent, "row", damaged_row(:blank))
+  tab.reload()
+  expect notes(tab) == "" and alerts(tab) == row_is_unread
+}
+
+test "an earlier version's row is left alone until a change to it has been saved" {
+  former = row_of(three_bells())
+  tab = arrive_with(row: former, area: :local)
+  tab.set_storage_full(true)
+  tab.click("Melt down the A3 bell")
+  expect notes(tab) == "B♭3 A4" and tab.stored(:local, "row") == former
+  tab.set_storage_full(false)
+  tab.click("Melt down the A4 bell")
+  tab.reload()
+  expect notes(tab) == "B♭3" and tab.stored(:local, "row") == "moved"
+}
+
+test "two tabs that opened an earlier version's row keep each other's changes" {
+  first = arrive_with(row: row_of(three_bells()), area: :local)
+  second = visitor.arrive()
+  first.click("Melt down the A3 bell")
+  second.click("Melt down the A4 bell")
+  expect notes(first) == "B♭3" and notes(second) == "B♭3"
+  expect alerts(first) == "" and alerts(second) == ""
+}
+
 test "a damaged row starts empty, spares the bench, and is set aside when a bell is hung" {
   set_time_limit(120s)
   damaged = each(
     RowDamage.all.map(damaged_row)
       + BellDamage.all.map(damage => saved_row([0], damaged_bell(damage)))
   )
-  tab = arrive_with(row: damaged, bench: saved_bench(json.encode(samples.cast(:church))))
+  area = each(row_areas)
+  tab = arrive_with(
+    row: damaged,
+    bench: saved_bench(json.encode(samples.cast(:church))),
+    area: area,
+  )
   expect tab.is_visible("Finished bells hang here, ready to play.")
-  expect tab.stored(:local, "row") == damaged and alerts(tab) == row_is_unread
+  expect tab.stored(area, "row") == damaged and alerts(tab) == row_is_unread
   tab.click("Hang it up")
   expect alerts(tab) == ""
   tab.reload()
-  expect notes(tab) == "A3" and tab.stored(:local, "row.unread") == damaged
+  expect notes(tab) == "A3" and tab.stored(area, "row.unread") == damaged
 }
 
 test "a damaged bench gives a clean sheet that works, and spares the row" {
@@ -146,9 +207,9 @@ test "a bell stays on the bench if another tab has filled the row unseen" {
   set_time_limit(120s)
   tab = arrive_with(bench: saved_bench(json.encode(samples.cast(:bowl))))
   full = saved_row(List.filled_by(16, id => id), json.encode(tube()))
-  tab.store(:local, "row", full, is_heard: false)
+  tab.store(:unsent, "row", full, is_heard: false)
   tab.click(each("Hang it up", "Hang a scale"))
-  expect listed(tab) == pitches_of(samples.cast(:bowl)) and tab.stored(:local, "row") == full
+  expect listed(tab) == pitches_of(samples.cast(:bowl)) and tab.stored(:unsent, "row") == full
   expect tab.is_visible("The row is full. Melt a bell down to make room.")
 }
 
@@ -161,13 +222,13 @@ test "a bell leaves the bench exactly when the saved row has it" {
   full = saved_row(List.filled_by(16, id => id), json.encode(tube()))
   match each(Obstacle.all) {
     :nothing => {}
-    :row_filled_unseen => tab.store(:local, "row", full, is_heard: false)
-    :row_damaged_unseen => tab.store(:local, "row", damaged_row(:wrong_shape), is_heard: false)
+    :row_filled_unseen => tab.store(:unsent, "row", full, is_heard: false)
+    :row_damaged_unseen => tab.store(:unsent, "row", damaged_row(:wrong_shape), is_heard: false)
     :storage_full => tab.set_storage_full(true)
   }
 
   tab.click(each("Hang it up", "Hang a scale"))
-  expect listed(tab).is_empty() == (tab.stored(:local, "row") else "").contains(bowl)
+  expect listed(tab).is_empty() == (tab.stored(:unsent, "row") else "").contains(bowl)
 }
 
 test "a bell that's too small for a scale says so, and stays on the bench" {

@@ -1,5 +1,6 @@
 #!/usr/bin/env -S python3 -B
 """Kills the browser and looks at what's left, which no page test can do."""
+import json
 import time
 
 from support.chromium import run_tests, wait_for
@@ -32,7 +33,8 @@ def melt_and_put_back(tab):
 
 def crash(browser):
     time.sleep(GRACE)
-    browser.kill_and_restart()
+    browser.kill()
+    browser.start()
     return browser.open_tab()
 
 
@@ -64,6 +66,19 @@ def test_each_kind_of_change_to_the_row_outlasts_a_crash(browser):
         expect_row(tab, notes)
         tab = crash(browser)
         expect_row(tab, notes)
+
+
+def test_a_crash_does_not_bring_back_the_row_of_an_earlier_version(browser):
+    tab = browser.open_tab()
+    tube = {"rings": [{"radius": 300000, "depth": 20000 * i, "wall": 30000} for i in range(33)]}
+    former = json.dumps({"hung": [{"id": 0, "bell": tube}], "next_id": 1})
+    tab.evaluate(f"localStorage.setItem('row', {json.dumps(former)})")
+    browser.quit()
+    browser.start()
+    tab = browser.open_tab()
+    hang(tab, "Lily")
+    tab.click("Melt down the")
+    expect_row(crash(browser), "A4")
 
 
 if __name__ == "__main__":

@@ -68,7 +68,7 @@ def browsing(site):
         try:
             yield browser
         finally:
-            browser.process.communicate()
+            browser.quit()
 
 
 def run_tests(names):
@@ -93,11 +93,13 @@ class Browser:
             shell + command_line(self.profile), stdin=pipe, stdout=pipe, start_new_session=True
         )
 
-    def kill_and_restart(self):
+    def quit(self):
+        self.process.communicate()
+
+    def kill(self):
         """None of its processes gets a chance to finish writing."""
         os.killpg(self.process.pid, signal.SIGKILL)
-        self.process.communicate()
-        self.start()
+        self.quit()
 
     def call(self, method, session=None, **params):
         self.last_id += 1

@@ -1,0 +1,49 @@
+// Keeps the row in the browser, where it outlasts a crash.
+import json
+import storage
+import ./rules/row { Row }
+
+const row_key = "row"
+
+live saved = storage.slot(row_key, Row(), area: :unsent)
+
+// Earlier versions of the page kept the row here.
+live former = storage.slot(row_key, Row(), shows_notice: false)
+
+var text = saved_text()
+live other_tabs = storage.watch(row_key, on.outside_change: @text = saved_text())
+live reading: Row? = if @text is some(text) { json.try_decode<Row>(text) } else { Row() }
+
+pub live has_failed = @saved.has_failed
+pub live is_unreadable = @reading is none
+
+// The slot has any change that couldn't be saved, and the last row that it could read.
+pub live value: Row = if @has_failed { @saved.value } else { @reading else @saved.value }
+
+// A former row only moves at its first change. As the page opens, it may just be standing in for a
+// later one, which a crash took and which is about to be put back.
+pub fn change<R: Owned>(make_change: pure fn(edit Row) -> R) -> R {
+  had_moved = has_moved()
+  @text = saved_text()
+  newest = copy @value
+  answer = @saved.change(it => {
+    it = copy newest
+    make_change(edit it)
+  })
+
+  if has_moved() and not had_moved { close_former() }
+  @text = saved_text()
+  answer
+}
+
+// One last save there sets any damaged text aside. The word that's left isn't a row, so a tab that
+// still runs an earlier version refuses to save, and can't hang a bell where it would be lost.
+fn close_former() {
+  moved = copy @saved.value
+  @former.change(it => it = copy moved)
+  if not @former.is_unreadable { _ = Storage.set(:local, row_key, "moved") }
+}
+
+fn has_moved() -> Bool { Storage.get(:unsent, row_key) is not none }
+
+fn saved_text() -> Text? { Storage.get(if has_moved() { :unsent } else { :local }, row_key) }
