@@ -1,7 +1,11 @@
 // Which bench a tab starts with.
+import random
 import test_tabs { BrowserTab, css, open_blank_tab }
+import ./rules/bell { Bell, Cut, lip }
+import ./rules/patterns { Pattern }
+import ./rules/samples
 import ./sound/speaker { Speaker }
-import ./visitor { Ear, listed, notes }
+import ./visitor { Ear, listed, notes, pitches_of }
 
 with test_tabs, Speaker = Ear {}
 
@@ -45,4 +49,60 @@ test "a reload gives a tab its own bench, and a new tab gets the one that change
   first.reload()
   expect first.is_visible("A bell in B♭3")
   expect new_tab().is_visible("A bell in A4")
+}
+
+// An open tab, what its bench should have, and what Undo would bring back.
+data Visit { tab: BrowserTab, bell: Bell?, earlier: List<Bell?> = [] }
+
+type Step = open | close | reload | undo | shave | hang | draw_another
+
+// Each step that works on a bell casts one instead if there's none.
+fn Visit.change(edit self, step: Step, pattern: Pattern) {
+  @earlier.push(copy @bell)
+  if @bell is none {
+    @tab.click(pattern.label)
+    @bell = samples.cast(pattern)
+  } else if step == :shave {
+    @tab.click(css("#tone-hum"))
+    @tab.press_in(css("#bell"), "right")
+    for key in ["enter", "escape"] { @tab.press(key) }
+    @bell = @bell?.shaved(Cut { ring: lip, brush: :fine })
+  } else {
+    @tab.click(if step == :hang { "Hang it up" } else { "Draw another" })
+    @bell = none
+  }
+}
+
+test "whatever is done in up to three tabs, each has its own bench, and a new one has the last" {
+  set_time_limit(240s)
+  var dice = random.new(each(0..3))
+  var visits = List<Visit>(), last: Bell? = none
+  for _ in 0..30 {
+    step = Step.all[dice.below(Step.all.size)]
+    if visits.is_empty() or (step == :open and visits.size < 3) {
+      visits.push(Visit { tab: new_tab(), bell: last })
+    } else if step == :close {
+      visits.remove(dice.below(visits.size)).tab.close()
+    } else {
+      edit visit = visits[dice.below(visits.size)]
+      if step is :open | :reload {
+        visit.tab.reload()
+        visit.earlier.clear()
+      } else {
+        if step == :undo and visit.earlier.pop() is some(before) {
+          visit.tab.click("Undo")
+          visit.bell = before
+        } else {
+          visit.change(step, Pattern.all[dice.below(Pattern.all.size)])
+        }
+
+        last = copy visit.bell
+      }
+    }
+
+    for visit in visits {
+      expect listed(visit.tab) == (visit.bell.map(bell => pitches_of(bell)) else [])
+      expect visit.tab.browser_messages().is_empty()
+    }
+  }
 }
