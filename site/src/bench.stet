@@ -11,10 +11,21 @@ import ./rules/tones { Partial, Tone, full_sway }
 import ./sound/speaker { Speaker }
 
 data Kept is Json { bell: Bell? = none }
+data Last is Json { bell: Bell? = none, changed_ms: Int = 0 }
+
+const bench_key = "bench"
 
 // Each tab has its own bench, which outlasts a reload.
-live kept = storage.slot("bench", Kept {}, area: :session)
-pub live is_unreadable = @kept.is_unreadable
+live kept = storage.slot(bench_key, Kept {}, area: :session)
+
+// A new tab starts with the bench that was changed last, in whichever tab.
+live last = storage.slot("last-bench", Last {}, area: :unsent, on.outside_change: catch_up())
+
+// When this tab opened, if it's new and its bench is still as it came.
+var new_since_ms: Int? = none
+
+var came_unreadable = false
+pub live is_unreadable = @kept.is_unreadable or @came_unreadable
 
 // While there's none, the page shows the sheet to draw on.
 pub var bell: Bell? = @kept.value.bell
@@ -42,10 +53,40 @@ pub live still_points: List<Spot> = if @chosen_tone is some(tone) {
   []
 }
 
+task open {
+  if Storage.get(:session, bench_key) is none {
+    // Even a clean sheet is the tab's own. It bypasses the slot, since failing needs no notice.
+    _ = Storage.set(:session, bench_key, json.encode(Kept {}))
+    @new_since_ms = Clock.now().ms()
+    take_last()
+  } else if @bell is not none and @last.found is none and not @last.is_unreadable {
+    // An earlier version of the page left this bell, and remembered no last bench.
+    save_as_last()
+  }
+}
+
 task keep {
   restart on @bell
 
+  if @bell == @kept.value.bell { return }
+  (@new_since_ms, @came_unreadable) = (none, false)
+  @kept.set(Kept { bell: @bell })
+  save_as_last()
+}
+
+fn save_as_last() { @last.set(Last { bell: @bell, changed_ms: Clock.now().ms() }) }
+
+fn take_last() {
+  (@bell, @came_unreadable) = (@last.value.bell, @last.is_unreadable)
   if @bell != @kept.value.bell { @kept.set(Kept { bell: @bell }) }
+  settle()
+}
+
+// What a crash took is put back a moment after the page opens. Unlike another tab's change, it's
+// older than this tab, unless the clock has been set back.
+fn catch_up() {
+  opened_ms = @new_since_ms.take() else return
+  if @last.value.changed_ms < opened_ms <= Clock.now().ms() { take_last() }
 }
 
 pub fn cast(stroke: [Point]) {

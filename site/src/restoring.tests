@@ -157,6 +157,31 @@ test "a damaged bench gives a clean sheet that works, and spares the row" {
   expect listed(tab) == pitches_of(samples.cast(:bowl)) and notes(tab) == "A3"
 }
 
+test "a damaged last bench gives a clean sheet and a notice, but only in a new tab" {
+  set_time_limit(120s)
+  first = arrive_with(bench: saved_bench(json.encode(tube())))
+  first.store(:unsent, "last-bench", saved_bench(damaged_bell(each(BellDamage.all))))
+  first.reload()
+  expect listed(first) == pitches_of(tube()) and alerts(first) == ""
+
+  second = visitor.arrive()
+  expect second.count(css("#sheet")) == 1 and alerts(second) == bench_is_unread
+  second.click("Bowl")
+  expect alerts(second) == "" and listed(visitor.arrive()) == pitches_of(samples.cast(:bowl))
+}
+
+test "a tab whose own bench is damaged doesn't take the last one" {
+  tab = arrive_with(bench: saved_bench(damaged_bell(:hole)))
+  tab.store(:unsent, "last-bench", saved_bench(json.encode(tube())), is_heard: false)
+  tab.reload()
+  expect tab.count(css("#sheet")) == 1 and alerts(tab) == bench_is_unread
+}
+
+test "a bench that an earlier version left outlasts its tab" {
+  arrive_with(bench: saved_bench(json.encode(tube()))).close()
+  expect listed(visitor.arrive()) == pitches_of(tube())
+}
+
 test "a row with one damaged bell doesn't vanish without a word" {
   tab = arrive_with(row: saved_row([0], damaged_bell(:hole)))
   expect alerts(tab) == row_is_unread

@@ -25,9 +25,9 @@ def swap_first_two(tab):
         tab.press(key)
 
 
-def melt_and_put_back(tab):
-    tab.click("Melt down the A3 bell")
-    time.sleep(GRACE)
+def melt_hang_and_put_back(tab):
+    tab.click("Melt down the A4 bell")
+    hang(tab, "Bowl")
     tab.click("Put it back")
 
 
@@ -48,19 +48,28 @@ def test_a_bell_that_was_hung_soon_after_another_is_still_there(browser):
     hang(tab, "Church bell")
     time.sleep(7)
     hang(tab, "Bowl")
-    expect_row(crash(browser), "A3 B♭3")
+    tab = crash(browser)
+    expect_row(tab, "A3 B♭3")
+    wait_for("a clean sheet", lambda: tab.texts("#sheet"))
+
+
+def test_the_last_bench_is_there_too(browser):
+    browser.open_tab().click("Lily")
+    tab = crash(browser)
+    wait_for("the Lily", lambda: tab.texts("aside h2") == ["A bell in A4"])
 
 
 def test_each_kind_of_change_to_the_row_outlasts_a_crash(browser):
     tab = browser.open_tab()
+
+    # No two of these rows are alike, so each wait lasts until the latest has been put back.
     for change, notes in [
         (lambda tab: hang(tab, "Church bell"), "A3"),
         (lambda tab: hang(tab, "Lily"), "A3 A4"),
         (swap_first_two, "A4 A3"),
-        (melt_and_put_back, "A4 A3"),
-        (lambda tab: tab.click("Melt down the A3 bell"), "A4"),
-        (lambda tab: tab.click("Melt down the A4 bell"), ""),
-        (hang_scale, "F3 G3 A3 B♭3 C4 D4 E4 F4"),
+        (melt_hang_and_put_back, "A4 A3 B♭3"),
+        (lambda tab: tab.click("Melt down the A3 bell"), "A4 B♭3"),
+        (hang_scale, "A4 B♭3 F3 G3 A3 B♭3 C4 D4 E4 F4"),
     ]:
         change(tab)
         expect_row(tab, notes)
