@@ -76,6 +76,7 @@ fn arrive_with(row: Str? = none, bench: Str? = none, area: TabStorageArea = :uns
 fn alerts(tab: BrowserTab) -> Text { tab.texts(role(:alert)).join("") }
 
 const row_is_unread = "Your saved row of bells couldn't be read."
+const one_is_unread = "1 bell in your saved row couldn't be read."
 const bench_is_unread = "The bell that was on the bench couldn't be read."
 
 test "a row and a bench that were saved whole are read" {
@@ -185,6 +186,23 @@ test "a bench that an earlier version left outlasts its tab" {
 test "a row with one damaged bell doesn't vanish without a word" {
   tab = arrive_with(row: saved_row([0], damaged_bell(:hole)))
   expect alerts(tab) == row_is_unread
+}
+
+test "one damaged bell doesn't hide its neighbors" {
+  set_time_limit(120s)
+  var bells = three_bells()
+  wall = samples.cast(:bowl).rings[0].wall
+  bells[1] = bells[1].replace(`"depth":0,"wall":` + "{wall}", `"depth":0,"wall":0`)
+  area = each(row_areas)
+  tab = arrive_with(row: row_of(bells), area: area)
+  expect notes(tab) == "A3 A4" and alerts(tab) == one_is_unread
+  tab.press("2")
+  expect heard().last() == pitches_of(samples.cast(:lily))
+
+  tab.click("Melt down the A3 bell")
+  tab.reload()
+  expect notes(tab) == "A4" and alerts(tab) == ""
+  expect tab.stored(area, "row.unread") == row_of(bells)
 }
 
 test "a bench that can't be saved says so, once there's a bell on it" {
