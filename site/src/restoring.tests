@@ -205,6 +205,76 @@ test "one damaged bell doesn't hide its neighbors" {
   expect tab.stored(area, "row.unread") == row_of(bells)
 }
 
+test "sound bells hang in order between any kinds of damage, which is counted" {
+  set_time_limit(120s)
+  sound = three_bells()
+  damaged = BellDamage.all.map(damaged_bell)
+  tab = arrive_with()
+  for i, first in damaged {
+    second = damaged[(i + 1) % damaged.size]
+    var bells = copy sound
+    bells.insert(i % 4, copy first)
+    bells.insert(i * 2 % 5, copy second)
+    tab.store(:unsent, "row", row_of(bells))
+    expect notes(tab) == "A3 B♭3 A4"
+      and alerts(tab) == "2 bells in your saved row couldn't be read."
+    tab.store(:unsent, "row", row_of([]))
+    expect notes(tab) == "" and alerts(tab) == ""
+  }
+}
+
+type RowChange = hang | move | melt
+
+// Returns what a row of A3 and A4 should become, with the Bowl on the bench.
+fn change_row(tab: BrowserTab, change: RowChange) -> Text {
+  match change {
+    :hang => {
+      tab.click("Hang it up")
+      "A3 A4 B♭3"
+    }
+    :move => {
+      tab.press_in(css(".hooks li:first-child > button:first-child"), "space")
+      for key in ["right", "space"] { tab.press(key) }
+      "A4 A3"
+    }
+    :melt => {
+      tab.click("Melt down the A3 bell")
+      "A4"
+    }
+  }
+}
+
+test "any change keeps the sound bells and sets the damaged text aside, even if that came unseen" {
+  set_time_limit(120s)
+  bells = three_bells()
+  tab = arrive_with(row: row_of(bells[..1] + bells[2..]), bench: saved_bench(bells[1]))
+  damaged = row_of([bells[0], bells[2], damaged_bell(:hole)])
+  tab.store(:unsent, "row", damaged, is_heard: false)
+  if each(true, false) { tab.reload() }
+
+  changed = change_row(tab, each(RowChange.all))
+  expect notes(tab) == changed and alerts(tab) == ""
+  tab.reload()
+  expect notes(tab) == changed and tab.stored(:unsent, "row.unread") == damaged
+}
+
+test "damaged text that can't be set aside isn't saved over" {
+  set_time_limit(120s)
+  bells = three_bells()
+  damaged = row_of([bells[0], damaged_bell(:hole), bells[2]])
+  area = each(row_areas)
+  tab = arrive_with(row: damaged, bench: saved_bench(bells[1]), area: area)
+  tab.set_storage_full(true)
+  changed = change_row(tab, :melt)
+  expect notes(tab) == changed and tab.stored(area, "row") == damaged
+  expect alerts(tab).starts_with(one_is_unread)
+
+  tab.set_storage_full(false)
+  tab.click("Hang it up")
+  tab.reload()
+  expect notes(tab) == "A4 B♭3" and tab.stored(area, "row.unread") == damaged
+}
+
 test "a bench that can't be saved says so, once there's a bell on it" {
   tab = open_blank_tab()
   tab.set_storage_full(true)
