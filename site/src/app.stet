@@ -52,6 +52,11 @@ view Troubles() {
   if saved_row.is_unreadable {
     <p class="refusal" role="alert">"Your saved row of bells couldn't be read."</p>
   }
+  if saved_row.damaged_bells > 0 {
+    <p class="refusal" role="alert">
+      "{saved_row.damaged_bells.with_noun("bell", "bells")} in your saved row couldn't be read."
+    </p>
+  }
   if bench.is_unreadable {
     <p class="refusal" role="alert">"The bell that was on the bench couldn't be read."</p>
   }

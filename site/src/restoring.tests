@@ -126,9 +126,9 @@ test "two tabs that opened an earlier version's row keep each other's changes" {
 
 test "a damaged row starts empty, spares the bench, and is set aside when a bell is hung" {
   set_time_limit(120s)
-  damaged = each(
-    RowDamage.all.map(damaged_row)
-      + BellDamage.all.map(damage => saved_row([0], damaged_bell(damage)))
+  (damaged, notice) = each(
+    RowDamage.all.map(damage => (damaged_row(damage), row_is_unread))
+      + BellDamage.all.map(damage => (saved_row([0], damaged_bell(damage)), one_is_unread))
   )
   area = each(row_areas)
   tab = arrive_with(
@@ -137,7 +137,7 @@ test "a damaged row starts empty, spares the bench, and is set aside when a bell
     area: area,
   )
   expect tab.is_visible("Finished bells hang here, ready to play.")
-  expect tab.stored(area, "row") == damaged and alerts(tab) == row_is_unread
+  expect tab.stored(area, "row") == damaged and alerts(tab) == notice
   tab.click("Hang it up")
   expect alerts(tab) == ""
   tab.reload()
@@ -185,7 +185,7 @@ test "a bench that an earlier version left outlasts its tab" {
 
 test "a row with one damaged bell doesn't vanish without a word" {
   tab = arrive_with(row: saved_row([0], damaged_bell(:hole)))
-  expect alerts(tab) == row_is_unread
+  expect alerts(tab) == one_is_unread
 }
 
 test "one damaged bell doesn't hide its neighbors" {

@@ -1,7 +1,7 @@
 // Keeps the row in the browser, where it outlasts a crash.
-import json
 import storage
 import ./rules/row { Row }
+import ./rules/salvage { Salvage }
 
 const row_key = "row"
 
@@ -10,15 +10,18 @@ live saved = storage.slot(row_key, Row(), area: :unsent)
 // Earlier versions of the page kept the row here.
 live former = storage.slot(row_key, Row(), shows_notice: false)
 
+// A slot refuses a row with any damage, so that it sets the text aside before saving over it. The
+// sound bells have to be read from the text itself.
 var text = saved_text()
 live other_tabs = storage.watch(row_key, on.outside_change: @text = saved_text())
-live reading: Row? = if @text is some(text) { json.try_decode<Row>(text) } else { Row() }
+live reading: Salvage? = if @text is some(text) { salvage.read(text) } else { Salvage {} }
 
 pub live has_failed = @saved.has_failed
 pub live is_unreadable = @reading is none
+pub live damaged_bells = @reading?.damaged_bells else 0
 
 // The slot has any change that couldn't be saved, and the last row that it could read.
-pub live value: Row = if @has_failed { @saved.value } else { @reading else @saved.value }
+pub live value: Row = if @has_failed { @saved.value } else { @reading?.row else @saved.value }
 
 // A former row only moves at its first change. As the page opens, it may just be standing in for a
 // later one, which a crash took and which is about to be put back.
