@@ -47,6 +47,19 @@ test "a blow on the lip plays the listed tones, and one on the waist favors the 
   expect tab.texts(css(".level"))[..3] == ["35%", "100%", "5%"]
 }
 
+test "a tone that barely moves is under 1%, and only a still one is silent" {
+  tab = arrive()
+  cast(tab)
+  tab.focus(css("#bell"))
+  for _ in 0..28 { tab.press("up") }
+  tab.press("enter")
+  expect tab.texts(css(".level")) == ["5%", "25%", "<1%", "<1%", "<1%", "4%", "<1%", "<1%"]
+  expect heard().last() == tab.texts(css(".tone .hertz"))
+  for _ in 0..4 { tab.press("up") }
+  tab.press("enter")
+  expect tab.texts(css(".level")) == List.filled(8, "silent")
+}
+
 test "a blow that misses the bell makes no sound" {
   tab = arrive()
   cast(tab)
