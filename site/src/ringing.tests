@@ -1,4 +1,7 @@
 import test_tabs { BrowserTab, becomes_true, css, wait }
+import ./rules/bell { ring_count }
+import ./rules/patterns { Pattern }
+import ./rules/samples
 import ./rules/tones { Partial }
 import ./sound/speaker { Speaker }
 import ./visitor { Ear, arrive, cast, draw, heard, paint_at, press_bell }
@@ -58,6 +61,33 @@ test "a tone that barely moves is under 1%, and only a still one is silent" {
   for _ in 0..4 { tab.press("up") }
   tab.press("enter")
   expect tab.texts(css(".level")) == List.filled(8, "silent")
+}
+
+test "at every ring, each figure says how far its tone moves there" {
+  set_time_limit(120s)
+  pattern = each(Pattern.all)
+  chord = tones.of(samples.cast(pattern))
+  tab = arrive()
+  tab.set_reduced_motion(true)
+  cast(tab, pattern: pattern.label)
+  tab.focus(css("#bell"))
+  for ring in reverse 0..ring_count {
+    tab.press("enter")
+    for i, figure in tab.texts(css(".level")) {
+      // A percent is 10,000 of these.
+      moved = chord[i].sways[ring].abs()
+      expect match figure {
+        "silent" => moved == 0
+        "<1%" => 0 < moved < 10_000
+        else => figure.strip_suffix("%")?.to_int() is some(percent)
+          and moved >= 10_000
+          and 0 <= percent * 10_000 - moved < 10_000
+      }
+    }
+
+    expect tab.count(css(".level")) == 8
+    tab.press("up")
+  }
 }
 
 test "a blow that misses the bell makes no sound" {
