@@ -46,12 +46,12 @@ view ToneRow(tone: Tone) {
   </button>
 }
 
-// Only true silence is called silent, so a faint tone is rounded up to 1%.
+// Only true silence is called silent, however faint a tone is.
 view Level(loudness: Int) {
   live percent = (100 * loudness).ceil_div(full_sway)
 
   <span class="level" class.silent={loudness == 0}>
     <i style.width="{@percent}%" key={bench.times_rung}></i>
-    if loudness == 0 { "silent" } else { "{@percent}%" }
+    if loudness == 0 { "silent" } else if 100 * loudness < full_sway { "<1%" } else { "{@percent}%" }
   </span>
 }
