@@ -128,6 +128,8 @@ class Browser:
         tab.call("Page.enable")
         tab.call("Runtime.enable")
         tab.call("Page.addScriptToEvaluateOnNewDocument", source=first_script)
+        screen = {"width": 1280, "height": 800, "deviceScaleFactor": 1, "mobile": False}
+        tab.call("Emulation.setDeviceMetricsOverride", **screen)
         less_motion = {"name": "prefers-reduced-motion", "value": "reduce"}
         tab.call("Emulation.setEmulatedMedia", features=[less_motion])
         tab.call("Page.navigate", url=f"http://{host}:{self.port}/")
@@ -161,6 +163,17 @@ class Tab:
         place = self.middle_of_button(text)
         for kind in ["mousePressed", "mouseReleased"]:
             self.call("Input.dispatchMouseEvent", type=kind, button="left", clickCount=1, **place)
+
+    def mouse(self, kind, svg, x, y, buttons):
+        """The place is in the drawing's own units, and `buttons` has a bit for each that's down."""
+        place = self.evaluate(f"""{{
+            const matrix = document.querySelector({json.dumps(svg)}).getScreenCTM();
+            const {{ x, y }} = new DOMPoint({x}, {y}).matrixTransform(matrix);
+            ({{ x, y }});
+        }}""")
+        is_left = kind != "mouseMoved" or buttons & 1
+        button = "left" if is_left else "right" if buttons else "none"
+        self.call("Input.dispatchMouseEvent", type=kind, button=button, buttons=buttons, **place)
 
     def tap(self, text):
         place = self.middle_of_button(text)
