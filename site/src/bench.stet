@@ -74,7 +74,9 @@ task keep {
   save_as_last()
 }
 
-fn save_as_last() { @last.set(Last { bell: @bell, changed_ms: Clock.now().ms() }) }
+fn save_as_last() {
+  @last.set(Last { bell: @bell, changed_ms: Clock.now().ms() })
+}
 
 fn take_last() {
   (@bell, @came_unreadable) = (@last.value.bell, @last.is_unreadable)

@@ -49,4 +49,6 @@ fn close_former() {
 
 fn has_moved() -> Bool { Storage.get(:unsent, row_key) is not none }
 
-fn saved_text() -> Text? { Storage.get(if has_moved() { :unsent } else { :local }, row_key) }
+fn saved_text() -> Text? {
+  Storage.get(if has_moved() { :unsent } else { :local }, row_key)
+}

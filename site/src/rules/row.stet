@@ -27,9 +27,12 @@ pub data Found { id: Int, bell: Bell? }
 // The row without its damaged bells, or none if it would be no row even with them mended.
 pub fn Row.of_found(found: [Found], next_id: Int) -> Row? {
   claim never panics
-  claim (result is not none) == (found.size <= hooks
-    and (every entry in found { entry.id < next_id })
-    and every i, first in found { every j, second in found { i == j or first.id != second.id } })
+  claim (result is not none)
+    == (found.size <= hooks
+      and (every entry in found { entry.id < next_id })
+      and every i, first in found {
+        every j, second in found { i == j or first.id != second.id }
+      })
 
   // Every sound bell hangs, unchanged and in its order, and nothing else does.
   claim if result is some(row) { bells_of(row.hung) == found.filter_map(entry => entry.bell) }
@@ -38,8 +41,13 @@ pub fn Row.of_found(found: [Found], next_id: Int) -> Row? {
   var hung = List<Hung>()
   for i, entry in found {
     invariant bells_of(hung) == found[..i].filter_map(done => done.bell)
-    invariant every kept in hung { any done in found[..i] { done.id == kept.id } }
-    invariant every j, first in hung { every k, second in hung { j == k or first.id != second.id } }
+    invariant every kept in hung {
+      any done in found[..i] { done.id == kept.id }
+    }
+
+    invariant every j, first in hung {
+      every k, second in hung { j == k or first.id != second.id }
+    }
 
     if entry.id >= next_id or found[..i].any(other => other.id == entry.id) { return none }
     if entry.bell is some(bell) { hung.push(Hung { id: entry.id, bell }) }

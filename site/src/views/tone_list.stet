@@ -52,6 +52,12 @@ view Level(loudness: Int) {
 
   <span class="level" class.silent={loudness == 0}>
     <i style.width="{@percent}%" key={bench.times_rung}></i>
-    if loudness == 0 { "silent" } else if 100 * loudness < full_sway { "<1%" } else { "{@percent}%" }
+    if loudness == 0 {
+      "silent"
+    } else if 100 * loudness < full_sway {
+      "<1%"
+    } else {
+      "{@percent}%"
+    }
   </span>
 }
