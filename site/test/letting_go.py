@@ -11,11 +11,11 @@ STROKE = [(20, 120), (100, 160), (130, 300), (200, 450)]
 SIGHTINGS = [(*place, down) for place in [(150, 330), (600, 300)] for down in [NO_BUTTON, RIGHT]]
 
 
-def start_drawing(browser):
+def start_drawing(browser, pointer="mouse"):
     tab = browser.open_tab()
-    tab.mouse("mousePressed", "#sheet", *STROKE[0], LEFT)
+    tab.mouse("mousePressed", "#sheet", *STROKE[0], LEFT, pointer)
     for place in STROKE[1:]:
-        tab.mouse("mouseMoved", "#sheet", *place, LEFT)
+        tab.mouse("mouseMoved", "#sheet", *place, LEFT, pointer)
     return tab
 
 
@@ -24,10 +24,12 @@ def pitches(tab):
 
 
 def test_a_stroke_ends_where_the_button_was_last_down(browser):
-    tab = start_drawing(browser)
-    tab.mouse("mouseMoved", "#sheet", 300, 520, NO_BUTTON)
-    pitches(tab)
-    assert tab.texts("#tone-hum .hertz, #tone-nominal .hertz") == ["220.1 Hz", "899.3 Hz"]
+    for pointer in ["mouse", "pen"]:
+        tab = start_drawing(browser, pointer)
+        tab.mouse("mouseMoved", "#sheet", 300, 520, NO_BUTTON, pointer)
+        pitches(tab)
+        assert tab.texts("#tone-hum .hertz, #tone-nominal .hertz") == ["220.1 Hz", "899.3 Hz"]
+        tab.click("Draw another")
 
 
 def test_wherever_the_mouse_is_seen_next_the_bell_is_that_of_a_reported_release(browser):

@@ -4,6 +4,7 @@ import /site/src/picture/section { svg_points, tilt }
 import /site/src/rules/curve { Point }
 import /site/src/rules/founding { Flaw, sheet_bottom, sheet_radius, sheet_top }
 import /site/src/rules/patterns { Pattern }
+import ./mouse
 
 const example = Pattern.church.stroke()
 
@@ -21,6 +22,10 @@ pub view Sheet() {
     if event.button != 0 or @pointer_id is not none { return }
     (@pointer_id, @flaw) = (event.id, none)
     extend(event)
+  }
+
+  fn follow(event: PointerEvent) {
+    if mouse.is_let_go(event) { finish(event) } else { extend(event) }
   }
 
   fn extend(event: PointerEvent) {
@@ -47,8 +52,9 @@ pub view Sheet() {
     role="img"
     aria-label="A sheet to draw the side of a bell on"
     on.pointerdown={begin(event)}
-    on.pointermove={extend(event)}
+    on.pointermove={follow(event)}
     on.pointerup={finish(event)}
+    on.lostpointercapture={if mouse.is_let_go(event) { finish(event) }}
     on.pointercancel={abandon(event)}
   >
     <rect

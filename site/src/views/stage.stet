@@ -9,6 +9,7 @@ import /site/src/rules/striking { Spot }
 import ./caption { Caption }
 import ./highlights { Highlights }
 import ./marks { BrushHead, Hanger, Mallet, Motion }
+import ./mouse
 import ./moving_bell { MovingBell }
 
 // A hand that's held still wanders by up to this many of the screen's pixels.
@@ -110,8 +111,12 @@ pub view Stage(bell: Bell) {
     tabindex="0"
     aria-label="Your bell. The arrow keys aim, and Enter strikes or shaves."
     on.pointerdown={press(event)}
-    on.pointermove={follow(event)}
+    on.pointermove={
+      if mouse.is_let_go(event) { release(event) }
+      follow(event)
+    }
     on.pointerup={release(event)}
+    on.lostpointercapture={if mouse.is_let_go(event) { release(event) }}
     on.pointercancel={release(event)}
     on.pointerleave={leave(event)}
     on.keydown.up.prevent={move_by_keys(-1, lathe.next_cut is not none)}

@@ -164,7 +164,7 @@ class Tab:
         for kind in ["mousePressed", "mouseReleased"]:
             self.call("Input.dispatchMouseEvent", type=kind, button="left", clickCount=1, **place)
 
-    def mouse(self, kind, svg, x, y, buttons):
+    def mouse(self, kind, svg, x, y, buttons, pointer="mouse"):
         """The place is in the drawing's own units, and `buttons` has a bit for each that's down."""
         place = self.evaluate(f"""{{
             const matrix = document.querySelector({json.dumps(svg)}).getScreenCTM();
@@ -173,7 +173,8 @@ class Tab:
         }}""")
         is_left = kind != "mouseMoved" or buttons & 1
         button = "left" if is_left else "right" if buttons else "none"
-        self.call("Input.dispatchMouseEvent", type=kind, button=button, buttons=buttons, **place)
+        event = {"type": kind, "button": button, "buttons": buttons, "pointerType": pointer}
+        self.call("Input.dispatchMouseEvent", **event, **place)
 
     def tap(self, text):
         place = self.middle_of_button(text)
