@@ -59,6 +59,15 @@ def test_the_last_bench_is_there_too(browser):
     wait_for("the Lily", lambda: tab.texts("aside h2") == ["A bell in A4"])
 
 
+def test_a_reload_right_after_a_change_does_not_leave_it_to_a_crash(browser):
+    tab = browser.open_tab()
+    tab.evaluate("window.isOld = true")
+    hang(tab, "Church bell")
+    tab.call("Page.reload")
+    wait_for("the reload", lambda: tab.evaluate("!window.isOld && !!document.querySelector('h1')"))
+    expect_row(crash(browser), "A3")
+
+
 def test_each_kind_of_change_to_the_row_outlasts_a_crash(browser):
     tab = browser.open_tab()
 
