@@ -8,6 +8,7 @@ import ./rules/curve { Point }
 import ./rules/founding
 import ./rules/striking { Spot, Voice }
 import ./rules/tones { Partial, Tone, full_sway }
+import ./saved_row
 import ./sound/speaker { Speaker }
 
 data Kept is Json { bell: Bell? = none }
@@ -59,10 +60,11 @@ task open {
     _ = Storage.set(:session, bench_key, json.encode(Kept {}))
     @new_since_ms = Clock.now().ms()
     take_last()
-  } else if @bell is not none and @last.found is none and not @last.is_unreadable {
-    // An earlier version of the page left this bell, and remembered no last bench.
-    save_as_last()
   }
+
+  // An earlier version of the page may have left a bell here, and remembered no last bench.
+  await sleep(saved_row.recovery_time)
+  if @bell is not none and @last.found is none and not @last.is_unreadable { save_as_last() }
 }
 
 task keep {

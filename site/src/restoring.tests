@@ -1,6 +1,6 @@
 // What the page makes of a saved row or bench that's damaged, or was edited by hand.
 import json
-import test_tabs { BrowserTab, TabStorageArea, css, open_blank_tab, open_tab, role }
+import test_tabs { BrowserTab, TabStorageArea, css, open_blank_tab, open_tab, role, wait }
 import ./rules/bell { Cut, lip }
 import ./rules/patterns { Pattern }
 import ./rules/samples { extreme_rings, odd_bell, tube }
@@ -179,7 +179,9 @@ test "a tab whose own bench is damaged doesn't take the last one" {
 }
 
 test "a bench that an earlier version left outlasts its tab" {
-  arrive_with(bench: saved_bench(json.encode(tube()))).close()
+  tab = arrive_with(bench: saved_bench(json.encode(tube())))
+  wait(1s)
+  tab.close()
   expect listed(visitor.arrive()) == pitches_of(tube())
 }
 

@@ -5,6 +5,9 @@ import ./rules/salvage { Salvage }
 
 const row_key = "row"
 
+// As the page opens, :unsent may be putting back what a crash took. The page's own writes wait.
+pub const recovery_time = 500ms
+
 live saved = storage.slot(row_key, Row(), area: :unsent)
 
 // Earlier versions of the page kept the row here.
@@ -22,6 +25,12 @@ pub live damaged_bells = @reading?.damaged_bells else 0
 
 // The slot has any change that couldn't be saved, and the last row that it could read.
 pub live value: Row = if @has_failed { @saved.value } else { @reading?.row else @saved.value }
+
+// A reload can cancel the crash-proof copy of the last change. Any write has it made again.
+task copy_again {
+  await sleep(recovery_time)
+  _ = Storage.set(:unsent, "opened", "{Clock.now().ms()}")
+}
 
 // A former row only moves at its first change. As the page opens, it may just be standing in for a
 // later one, which a crash took and which is about to be put back.

@@ -61,10 +61,8 @@ def test_the_last_bench_is_there_too(browser):
 
 def test_a_reload_right_after_a_change_does_not_leave_it_to_a_crash(browser):
     tab = browser.open_tab()
-    tab.evaluate("window.isOld = true")
     hang(tab, "Church bell")
-    tab.call("Page.reload")
-    wait_for("the reload", lambda: tab.evaluate("!window.isOld && !!document.querySelector('h1')"))
+    tab.load()
     expect_row(crash(browser), "A3")
 
 

@@ -124,7 +124,7 @@ class Browser:
         """The tab asks for less motion, so that a bell is cast at once."""
         target = self.call("Target.createTarget", url="about:blank")["targetId"]
         session = self.call("Target.attachToTarget", targetId=target, flatten=True)["sessionId"]
-        tab = Tab(functools.partial(self.call, session=session))
+        tab = Tab(functools.partial(self.call, session=session), f"http://{host}:{self.port}/")
         tab.call("Page.enable")
         tab.call("Runtime.enable")
         tab.call("Page.addScriptToEvaluateOnNewDocument", source=first_script)
@@ -132,14 +132,17 @@ class Browser:
         tab.call("Emulation.setDeviceMetricsOverride", **screen)
         less_motion = {"name": "prefers-reduced-motion", "value": "reduce"}
         tab.call("Emulation.setEmulatedMedia", features=[less_motion])
-        tab.call("Page.navigate", url=f"http://{host}:{self.port}/")
-        wait_for("the page", lambda: tab.texts("h1"))
+        tab.load()
         return tab
 
 
 class Tab:
-    def __init__(self, call):
-        self.call = call
+    def __init__(self, call, address):
+        self.call, self.address = call, address
+
+    def load(self):
+        self.call("Page.navigate", url=self.address)
+        wait_for("the page", lambda: self.texts("h1"))
 
     def evaluate(self, expression):
         answer = self.call("Runtime.evaluate", expression=expression, returnByValue=True)
