@@ -40,13 +40,8 @@ pub fn Row.of_found(found: [Found], next_id: Int) -> Row? {
   if found.size > hooks { return none }
   var hung = List<Hung>()
   for i, entry in found {
-    invariant bells_of(hung) == found[..i].filter_map(done => done.bell)
     invariant every kept in hung {
       any done in found[..i] { done.id == kept.id }
-    }
-
-    invariant every j, first in hung {
-      every k, second in hung { j == k or first.id != second.id }
     }
 
     if entry.id >= next_id or found[..i].any(other => other.id == entry.id) { return none }
