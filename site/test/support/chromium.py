@@ -155,8 +155,9 @@ class Tab:
 
     def middle_of_button(self, text):
         return wait_for(f"the button {text}", lambda: self.evaluate(f"""{{
+            const isWanted = name => name?.startsWith({json.dumps(text)});
             const button = [...document.querySelectorAll("button")]
-                .find(it => (it.ariaLabel ?? it.textContent).startsWith({json.dumps(text)}));
+                .find(it => [it.textContent, it.ariaLabel].some(isWanted));
             button?.scrollIntoView({{ block: "center" }});
             const box = button?.getBoundingClientRect();
             box && {{ x: box.x + box.width / 2, y: box.y + box.height / 2 }};
