@@ -13,6 +13,7 @@
   --still: #d9c8ff;
   --lowers: #5cdcf0;
   --raises: #ff7a9c;
+  --in-tune: #8fe3a2;
 }
 
 body {

@@ -68,3 +68,26 @@ pub fn notes(tab: BrowserTab) -> Text { tab.texts(css(".bell-note")).join(" ") }
 pub fn pitches_of(bell: Bell) -> List<Text> {
   tones.of(bell).map(tone => "{tone.hertz().to_fixed(1)} Hz")
 }
+
+// It asks for less motion, so that nothing has to be sat through.
+pub fn cast_at_once(pattern: Str) -> BrowserTab {
+  tab = arrive()
+  tab.set_reduced_motion(true)
+  tab.click(pattern)
+  tab
+}
+
+// Takes up the brush, and moves it this many rings up from where the keys left it, or the lip.
+pub fn aim_by_keys(tab: BrowserTab, rings_up: Int) {
+  tab.press_in(css("#bell"), "right")
+  for _ in 0..rings_up { tab.press("up") }
+}
+
+pub fn hum(tab: BrowserTab) -> Text { tab.texts(css("#tone-hum .hertz")).join(" ") }
+
+// How far the prime, the tierce and the nominal are from true.
+pub fn figures(tab: BrowserTab) -> Text { tab.texts(css(".figure")).join(" ") }
+
+pub fn is_marked_true(tab: BrowserTab) -> Bool {
+  tab.has_text(css("#verdict[role=status]"), "This bell is true")
+}

@@ -45,3 +45,14 @@ pub const extreme_rings = List.filled_by(8, i => Ring {
   depth: if i / 2 % 2 == 0 { 0 } else { 1_100_000 },
   wall: if i / 4 == 0 { 1 } else { 200_000 },
 })
+
+pub fn after_passes(take bell: Bell, cut: Cut, passes: Int) -> Bell {
+  for _ in 0..passes { bell = bell.shaved(cut) else panic("refused") }
+  bell
+}
+
+// The church bell, tuned by hand. Its tierce is only just true.
+pub fn true_bell() -> Bell {
+  nearly = after_passes(cast(:church), Cut { ring: 14, brush: :coarse }, 6)
+  after_passes(nearly, Cut { ring: 31, brush: :coarse }, 1)
+}

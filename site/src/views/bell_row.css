@@ -73,6 +73,7 @@ h2 {
 }
 
 .ringer {
+  position: relative;
   display: block;
   order: -1;
   width: 100%;
@@ -94,6 +95,19 @@ h2 {
 .ringer:hover .swing { filter: brightness(1.2) }
 
 .bell-note { font: 1.05rem/1.3rem var(--font-heading) }
+
+.true-mark {
+  position: absolute;
+  top: 0.15rem;
+  left: 50%;
+  display: flex;
+  align-items: center;
+  gap: 0.1rem;
+  margin-left: 0.3rem;
+  color: var(--in-tune);
+  font-size: 0.68rem;
+  line-height: 1;
+}
 
 kbd {
   margin-left: 0.4rem;

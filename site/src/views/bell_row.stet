@@ -7,6 +7,7 @@ import /site/src/keys
 import /site/src/rules/music { Piece }
 import /site/src/rules/pitch
 import /site/src/rules/row { Hung }
+import /site/src/rules/trueness
 import ./little_bell { LittleBell, extent }
 
 live largest = belfry.hung.map(entry => extent(entry.bell)).max() else 1
@@ -49,18 +50,20 @@ view PlayButton(piece: Piece) {
 
 view HungBell(entry: Hung) {
   live note = pitch.name_of(entry.bell)
+  live is_true = trueness.is_true(entry.bell)
   live times_rung = belfry.times_rung.get(entry.id) else 0
 
   // An instrument sounds on the press. A click with no press behind it comes from the keyboard.
   <button
     class="plain ringer"
-    aria-label="Ring the {@note} bell"
+    aria-label="Ring the {@note} bell{if @is_true { ", which is true" } else { "" }}"
     on.pointerdown={if event.button == 0 { belfry.ring(entry) }}
     on.click={if event.click_count == 0 { belfry.ring(entry) }}
   >
     <span class="swing" class.rung={@times_rung > 0} key={@times_rung}>
       <LittleBell bell={entry.bell} largest={@largest}/>
     </span>
+    if @is_true { <span class="true-mark"><Icon name={icons.badge_check}/>"true"</span> }
     <span class="bell-note">{@note}</span>
     if belfry.hung.find_where(other => other.id == entry.id) is some(place) {
       <kbd class="wide-only">{keys.bell_keys[place].upper_ascii()}</kbd>

@@ -20,6 +20,10 @@ pub view Help(on.close) {
         "wins depends on where you cut. Try bringing the church bell's hum, prime and nominal "
         "into the green, which makes them three A's, an octave apart."
       </p>
+      <p>
+        "A bell is true when its prime, tierce and nominal make a chord with its hum, whatever note "
+        "that is. Every cut moves several tones, so watch all three under “How far from true”."
+      </p>
       <h2>"Keys"</h2>
       <p>
         "1 to 8 and Q to I ring the row. Tab to the bell, and then Up and Down move along its wall, "

@@ -7,6 +7,7 @@ import /site/src/rules/bell { Bell, Brush }
 import /site/src/rules/octave
 import /site/src/rules/pitch
 import /site/src/rules/tones
+import ./goals { Goals }
 import ./tone_list { ToneList }
 
 pub view Panel(bell: Bell) {
@@ -14,6 +15,7 @@ pub view Panel(bell: Bell) {
     <h2>"A bell in {pitch.name_of(bell)}"</h2>
     <p id="measurements">{measurements(bell)}</p>
   </hgroup>
+  <Goals bell={bell}/>
   <ToneList/>
   <div class="tools">
     if bench.chosen is none {

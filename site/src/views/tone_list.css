@@ -46,7 +46,7 @@ li { margin: 0 }
   box-shadow: inset 0 0 0 1px var(--brass);
 }
 
-.in-tune { --needle: #8fe3a2 }
+.in-tune { --needle: var(--in-tune) }
 
 .name { font: 1rem var(--font-heading) }
 

@@ -8,7 +8,7 @@ pub view Welcome() {
   <ol>
     <li><b>"Draw"</b>" one line, and it's spun and cast in bronze."</li>
     <li><b>"Strike"</b>" it high and low, to bring out its eight tones."</li>
-    <li><b>"Shave"</b>" its wall, to move a tone onto a note."</li>
+    <li><b>"Shave"</b>" its wall, to bring its tones into tune."</li>
     <li><b>"Hang"</b>" it in the row, and play."</li>
   </ol>
   <p class="muted">"Or cast one of the foundry's patterns:"</p>
