@@ -3,6 +3,7 @@ import ./bench
 import ./rules/bell { Bell, Brush, Cut, RingIndex }
 import ./rules/pitch
 import ./rules/tones { Tone }
+import ./rules/trueness { Goal }
 import ./rules/tuning { Advice }
 
 pub var brush = Brush.fine
@@ -12,6 +13,14 @@ pub var held_by: Int? = none
 
 var aimed_at: RingIndex? = none
 var refusal: (Bell?, Cut?)? = none
+
+// How far the press of the pointer or the key has got.
+type Progress = fresh | cutting | stopped
+var progress = Progress.fresh
+
+// The pass that the last press stopped short of, and the tone that it would have taken past true.
+data Stop { goal: Goal, bell: Bell, cut: Cut }
+var stop: Stop? = none
 
 pub live advice: Advice? = if bench.bell is some(bell) and bench.chosen is some(partial) {
   tuning.advise(bell, partial, @brush)
@@ -29,8 +38,18 @@ pub live next_cut: Cut? = if bench.chosen is none {
 // A refusal shows for as long as it's about this bell and this cut.
 pub live was_refused = @refusal == some((bench.bell, @next_cut))
 
-// While it's cutting or has just been refused, the brush keeps its ring as the wall moves.
-pub live is_planted = @held_by is not none or bench.is_mid_stroke or @was_refused
+// A stop shows until the brush is let go, and then for as long as it's about the next pass.
+pub live stopped_for: Goal? = if @stop is some(stop)
+    and (@progress == :stopped or stop == stop_ahead()) {
+  stop.goal
+} else {
+  none
+}
+
+// While it's cutting, or has just been refused or stopped, the brush keeps its ring as the wall
+// moves.
+pub live is_planted =
+  @held_by is not none or bench.is_mid_stroke or @was_refused or @stopped_for is not none
 
 // How many cents the next pass would move a tone, or none if it would be refused.
 pub fn forecast(tone: Tone) -> F64? {
@@ -44,16 +63,34 @@ pub fn aim(ring: RingIndex?) { @aimed_at = ring }
 
 pub fn press(pointer_id: Int) {
   @held_by = pointer_id
+  @progress = :fresh
   make_pass()
 }
 
 pub fn lift() {
   @held_by = none
+  @progress = :fresh
   bench.end_stroke()
 }
 
 pub fn make_pass() {
-  if @next_cut is some(cut) and not bench.shave(cut) { @refusal = (bench.bell, @next_cut) }
+  if @progress == :stopped { return }
+  cut = @next_cut else return
+  @stop = if @progress == :cutting { stop_ahead() } else { none }
+  if @stop is not none {
+    @progress = :stopped
+  } else if bench.shave(cut) {
+    @progress = :cutting
+  } else {
+    @refusal = (bench.bell, @next_cut)
+  }
+}
+
+// It's none unless the next pass would take the chosen tone past true.
+fn stop_ahead() -> Stop? {
+  goal = try Goal.all.first_where(goal => goal.partial == bench.chosen)
+  ahead = Stop { goal, bell: try bench.bell, cut: try @next_cut }
+  if goal.is_passed_by(ahead.bell, ahead.cut) { ahead } else { none }
 }
 
 // Like a held key, the brush pauses before it repeats, so that a click is just one pass.

@@ -1,5 +1,5 @@
 // What a well-tuned bell is. It goes by the intervals above the hum, whatever the hum's own pitch.
-import ./bell { Bell }
+import ./bell { Bell, Cut }
 import ./pitch
 import ./tones { Partial }
 
@@ -40,6 +40,26 @@ pub fn is_true(bell: Bell) -> Bool uses nothing {
 
   Goal.all.all(goal => goal.is_met_by(bell))
 }
+
+// Whether a cut would take the tone across true, or off it. A cut that's refused takes it nowhere.
+pub fn Goal.is_passed_by(self, bell: Bell, cut: Cut) -> Bool {
+  claim if bell.shaved(cut) is some(after) {
+    (from, to) = (@miss(bell), @miss(after))
+    result == (to < 0.0 <= from or from <= 0.0 < to)
+  } else {
+    not result
+  }
+
+  after = bell.shaved(cut) else return false
+  passes_zero(@miss(bell), @miss(after))
+}
+
+fn passes_zero(from: F64, to: F64) -> Bool {
+  if to < 0.0 { from >= 0.0 } else { to > 0.0 and from <= 0.0 }
+}
+
+// A brush may land exactly on true, and mustn't slide on from there.
+expect not passes_zero(1.0, 0.0) and passes_zero(0.0, -1.0) and passes_zero(0.0, 1.0)
 
 // It rounds to no more than five cents from the interval.
 spec fn is_near(bell: Bell, partial: Partial, cents: F64) -> Bool {

@@ -14,6 +14,10 @@ pub view Caption(bell: Bell) {
 }
 
 fn hint(bell: Bell) -> Text {
+  if lathe.stopped_for is some(goal) {
+    return "Stopped: another pass takes the {goal.name} past true. Press again to go on."
+  }
+
   tone = bench.chosen_tone else return "Strike it high and low. Each height has its own sound."
   cut = lathe.next_cut else return "Strike on the left. Press and hold on the right to shave."
   "The wall is {thickness(bell.rings[cut.ring].wall)} here. {forecast(tone)}"

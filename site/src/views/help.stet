@@ -22,7 +22,8 @@ pub view Help(on.close) {
       </p>
       <p>
         "A bell is true when its prime, tierce and nominal make a chord with its hum, whatever note "
-        "that is. Every cut moves several tones, so watch all three under “How far from true”."
+        "that is. Every cut moves several tones, so watch all three under “How far from true”. "
+        "A brush that's held stops before it takes the chosen one past true."
       </p>
       <h2>"Keys"</h2>
       <p>
