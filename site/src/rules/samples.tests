@@ -1,7 +1,7 @@
 // Bells for the other tests to work on.
 import random
 import ./bell { Bell, Cut, Radius, Ring, Wall, ring_count }
-import ./curve { point }
+import ./curve { Point, point }
 import ./founding
 import ./patterns { Pattern }
 
@@ -16,9 +16,7 @@ pub fn odd_bell(rings: [Ring]) -> Bell {
   Bell { rings: List.filled_by(ring_count, i => rings[i * rings.size / ring_count]) }
 }
 
-pub fn cast(pattern: Pattern) -> Bell {
-  (founding.cast(pattern.stroke()) catch _ { panic("a pattern has no flaw") }).bell
-}
+pub fn cast(pattern: Pattern) -> Bell { cast_stroke(pattern.stroke()) }
 
 // A random stroke's bell, or none if that stroke is refused.
 pub fn drawn(seed: Int) -> Bell? {
@@ -55,4 +53,20 @@ pub fn after_passes(take bell: Bell, cut: Cut, passes: Int) -> Bell {
 pub fn true_bell() -> Bell {
   nearly = after_passes(cast(:church), Cut { ring: 14, brush: :coarse }, 6)
   after_passes(nearly, Cut { ring: 31, brush: :coarse }, 1)
+}
+
+// A church bell as a hand might draw it: up to a fifth wider or taller than the pattern, or as much
+// less, and with each corner up to 15 units astray.
+pub fn sketched_church_bell(seed: Int) -> Bell {
+  var dice = random.new(seed)
+  (wide, tall) = (0.8 + 0.4 * dice.float(), 0.8 + 0.4 * dice.float())
+  corners = [(16, 120), (83, 126), (111, 156), (121, 254), (147, 357), (171, 433), (219, 473)]
+  cast_stroke(corners.map(((x, y)) => {
+    astray = point(30.0 * dice.float() - 15.0, 30.0 * dice.float() - 15.0)
+    point(F64(x) * wide, 300.0 + F64(y - 300) * tall) + astray
+  }))
+}
+
+pub fn cast_stroke(stroke: [Point]) -> Bell {
+  (founding.cast(stroke) catch _ { panic("the stroke has no flaw") }).bell
 }
