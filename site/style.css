@@ -67,8 +67,10 @@ h2 {
   padding-bottom: 0.75rem;
 }
 
+/* It doesn't grow with the panel, so a message there can't move the bell under a held brush. */
 .floor {
   display: grid;
+  max-height: max(25.5rem, 100dvh - 17.25rem);
   place-content: center stretch;
   justify-items: center;
 }
@@ -126,6 +128,7 @@ aside p { margin: 0 }
     gap: 0.75rem;
   }
 
+  .floor { max-height: none }
   .stage { width: min(100%, 120dvh) }
 
   h1 { font-size: 1.35rem }

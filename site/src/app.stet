@@ -21,7 +21,7 @@ view Page() {
     <main>
       <div class="floor">
         <div id="stage" class="stage">
-          match (bench.bell, bench.casting_at) {
+          match (bench.shown, bench.casting_at) {
             (none, _) => <Sheet/>
             (some(bell), some(crown_y)) => <Casting bell={bell} crown_y={crown_y}/>
             (some(bell), none) => <Stage bell={bell}/>
@@ -30,7 +30,7 @@ view Page() {
       </div>
       <aside>
         <Troubles/>
-        if bench.bell is some(bell) and bench.casting_at is none {
+        if bench.shown is some(bell) and bench.casting_at is none {
           <Panel bell={bell}/>
         } else {
           <Welcome/>

@@ -8,6 +8,7 @@ import ./rules/curve { Point }
 import ./rules/founding
 import ./rules/striking { Spot, Voice }
 import ./rules/tones { Partial, Tone, full_sway }
+import ./rules/truing { Truing }
 import ./saved_row
 import ./sound/speaker { Speaker }
 
@@ -39,12 +40,28 @@ pub var is_mid_stroke = false
 // While the bell is still in its mold, this is where on the sheet its crown was drawn.
 pub var casting_at: F64? = none
 
+// "Tune it for me" first seeks a way, and leaves the bell alone. Then the bench gets the true bell
+// in one step, and only the page goes through the passes. So no half-tuned bell can be kept.
+pub data Replay { truing: Truing, length: Duration, passes_made: Size = 0 }
+pub var is_seeking = false
+pub var replay: Replay? = none
+pub live is_being_tuned = @is_seeking or @replay is not none
+
+// The bell that's seen and heard.
+pub live shown: Bell? = if @replay is some(replay) {
+  replay.truing.partway(replay.passes_made)
+} else {
+  @bell
+}
+
 pub var chosen: Partial? = none
 pub var last_blow: Spot? = none
 pub var sounding: List<Sounding> = []
 pub var times_rung = 0
 
-pub live chord: List<Tone> = if @bell is some(bell) { tones.of(bell) } else { [] }
+pub live is_open = @chosen is not none or @replay is not none
+
+pub live chord: List<Tone> = if @shown is some(bell) { tones.of(bell) } else { [] }
 pub live chosen_tone: Tone? = @chord.first_where(tone => tone.partial == @chosen)
 
 // The chosen tone's still points, from the crown down.
@@ -110,7 +127,27 @@ pub fn put(next: Bell?) {
   settle()
 }
 
+pub fn set_seeking(is_on: Bool) { @is_seeking = is_on }
+
+pub fn make_true(truing: Truing, replay_length: Duration) {
+  if @bell != truing.before { return }
+  put(copy truing.after)
+  @replay = Replay { truing, length: max(replay_length, 1ms) }
+}
+
+pub fn replay_to(passes_made: Size) {
+  if edit @replay is some(replay) { replay.passes_made = passes_made }
+}
+
+pub fn finish_replay() {
+  if @replay.take() is not none { strike(striking.sweet_spot(@chord)) }
+}
+
+pub live can_undo = @is_seeking or @history.can_undo()
+
+// A tuning that's still being sought isn't a step yet, but it's the last thing that was asked for.
 pub fn undo() {
+  if @is_seeking { return set_seeking(false) }
   if @history.undo(edit @bell) { settle() }
 }
 
@@ -120,7 +157,7 @@ pub fn redo() {
 
 // Ends whatever was going on with the bell that was here before.
 fn settle() {
-  @casting_at = none
+  (@casting_at, @is_seeking, @replay) = (none, false, none)
   if @bell is none { @chosen = none }
   end_stroke()
   hush()

@@ -28,8 +28,9 @@ pub live advice: Advice? = if bench.bell is some(bell) and bench.chosen is some(
   none
 }
 
-// The brush can only reach the wall while a tone is chosen, and the bell is open.
-pub live next_cut: Cut? = if bench.chosen is none {
+// The brush can only reach the wall while a tone is chosen, and the bell is open. Nobody else can
+// use it while "Tune it for me" has it.
+pub live next_cut: Cut? = if bench.chosen is none or bench.is_being_tuned {
   none
 } else {
   @aimed_at.map(ring => Cut { ring, brush: @brush })

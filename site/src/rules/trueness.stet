@@ -41,6 +41,10 @@ pub fn is_true(bell: Bell) -> Bool uses nothing {
   Goal.all.all(goal => goal.is_met_by(bell))
 }
 
+pub fn furthest(bell: Bell) -> Goal {
+  Goal.all.max_by(goal => goal.miss(bell).abs()) else panic("there are three goals")
+}
+
 // Whether a cut would take the tone across true, or off it. A cut that's refused takes it nowhere.
 pub fn Goal.is_passed_by(self, bell: Bell, cut: Cut) -> Bool {
   claim if bell.shaved(cut) is some(after) {

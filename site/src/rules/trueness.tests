@@ -17,6 +17,11 @@ test "seven passes make the church bell true, and six don't" {
   expect figures(true_bell()) == [2.0, -5.0, 1.0] and is_true(true_bell())
 }
 
+test "the furthest tone may be sharp or flat" {
+  expect [Pattern.church, :temple, :bowl, :lily].map(pattern => furthest(cast(pattern)))
+    == [Goal.tierce, :nominal, :prime, :nominal]
+}
+
 // A ratio of 1.003182 is five and a half cents, and 2.378414 is an octave and a minor third.
 fn sounds_true(bell: Bell) -> Bool {
   hum = F64(tones.millihertz(bell, :hum))

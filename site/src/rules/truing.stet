@@ -25,6 +25,11 @@ spec fn is_made_by(before: Bell, passes: [Cut], after: Bell) -> Bool {
   }
 }
 
+// The bell as it is after this many of the passes.
+pub fn Truing.partway(self, passes_made: Size) -> Bell {
+  shaved_by(@before, @passes[..passes_made]) else panic("they've been made once already")
+}
+
 // It's none if no way was found, though there may be one.
 pub fn find(bell: Bell) -> Truing? uses nothing {
   claim if result is some(found) { found.before == bell }

@@ -14,6 +14,8 @@ pub view Caption(bell: Bell) {
 }
 
 fn hint(bell: Bell) -> Text {
+  if bench.is_seeking { return "Looking for a way to make it true…" }
+  if bench.replay is not none { return "Shaving it true…" }
   if lathe.stopped_for is some(goal) {
     return "Stopped: another pass takes the {goal.name} past true. Press again to go on."
   }

@@ -1,7 +1,6 @@
-/* Its height never changes, so the stage doesn't move under a held brush. */
 section {
   display: grid;
-  grid-template: 1.9rem auto auto / 1fr auto;
+  grid-template: 1.9rem auto auto / 1fr auto auto;
   align-items: center;
   gap: 0.15rem 0;
   padding: 0.3rem 0.55rem 0.4rem;
@@ -17,7 +16,7 @@ h3 {
 }
 
 dl,
-p:last-child { grid-column: 1 / -1 }
+dl + p { grid-column: 1 / -1 }
 
 dl,
 dl div,
@@ -46,11 +45,13 @@ dd {
   font-variant-numeric: tabular-nums;
 }
 
-p {
+section p {
   color: var(--faded);
   font-size: 0.72rem;
   line-height: 1.35;
 }
+
+.refusal { font-size: 0.8rem }
 
 #verdict {
   align-items: center;

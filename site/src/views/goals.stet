@@ -1,17 +1,25 @@
-// How far the bell is from true.
+// How far the bell is from true, and the offer to make it so.
 import icons { Icon }
+import /site/src/bench
 import /site/src/rules/bell { Bell }
 import /site/src/rules/pitch
 import /site/src/rules/trueness { Goal, tolerated_cents }
+import /site/src/tuner { Setback }
 
 pub view Goals(bell: Bell) {
   live is_true = trueness.is_true(bell)
 
-  <section aria-labelledby="goals-title" class.met={@is_true}>
+  // The section takes the focus when its button goes.
+  <section aria-labelledby="goals-title" tabindex="-1" class.met={@is_true}>
     <h3 id="goals-title">"How far from true"</h3>
     <p id="verdict" role="status">
       if @is_true { <Icon name={icons.badge_check}/>"This bell is true" }
     </p>
+    if not @is_true {
+      <button class="small" aria-busy={bench.is_being_tuned} on.click={tuner.start()}>
+        "Tune it for me"
+      </button>
+    }
     <dl>
       for goal in Goal.all {
         <div class.met={goal.is_met_by(bell)}>
@@ -26,4 +34,16 @@ pub view Goals(bell: Bell) {
       "({Goal.nominal.cents}¢), each to within {tolerated_cents}¢."
     </p>
   </section>
+  if tuner.setback is some(setback) {
+    <p class="refusal" role="alert">{explanation(setback, bell)}</p>
+  }
+}
+
+fn explanation(setback: Setback, bell: Bell) -> Text {
+  furthest = trueness.furthest(bell)
+  match setback {
+    :no_way =>
+      "No way was found to tune this bell, so it's unchanged. Its {furthest.name} is furthest from true, at {pitch.signed(furthest.figure(bell))}."
+    :not_loaded => "The tuner couldn't be loaded. Check your connection, and try again."
+  }
 }

@@ -79,7 +79,7 @@ fn front_arc(wall: Section, spot: Spot) -> Text {
   end = aiming.on_front(
     wall,
     spot,
-    if bench.chosen is none { edge.x } else { edge.x * open_sweep.cos() },
+    if bench.is_open { edge.x * open_sweep.cos() } else { edge.x },
   )
   "M{-edge.x} {edge.y} A{edge.x} {edge.x * tilt} 0 0 0 {end.x} {end.y}"
 }

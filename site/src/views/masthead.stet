@@ -12,7 +12,7 @@ pub view Masthead() {
       class="ghost icon"
       aria-label="Undo"
       data-tip="Undo"
-      disabled={not bench.history.can_undo()}
+      disabled={not bench.can_undo}
       on.click={bench.undo()}
     >
       <Icon name={icons.undo_2}/>

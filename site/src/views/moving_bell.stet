@@ -16,7 +16,7 @@ const opening_seconds = 0.4
 pub view MovingBell(wall: Section) {
   var seconds_rung = 0.0
   var swept = tau
-  live wanted_sweep = if bench.chosen is none { tau } else { open_sweep }
+  live wanted_sweep = if bench.is_open { open_sweep } else { tau }
   live highlights = List.filled_by(ring_count, ring => lathe.advice?.strength(ring) else 0.0)
   live bends = ripples.after(@seconds_rung, bench.sounding)
 

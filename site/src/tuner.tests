@@ -1,0 +1,111 @@
+// "Tune it for me", on the page.
+import json
+import test_tabs { BrowserTab, css, role, wait }
+import ./rules/bell { Bell }
+import ./rules/patterns { Pattern }
+import ./rules/samples
+import ./sound/speaker { Speaker }
+import ./visitor {
+  Ear, aim_by_keys, caption, cast_at_once, figures, heard, hum, is_marked_true, listed, paint_at,
+  pitches_of,
+}
+
+with test_tabs, Speaker = Ear {}
+
+const tune = "Tune it for me"
+
+fn tuned(pattern: Pattern) -> Bell {
+  truing.find(samples.cast(pattern))?.after else panic("no way was found")
+}
+
+fn is_within_three_cents(tab: BrowserTab) -> Bool {
+  cents =
+    tab.texts(css(".figure")).map(figure => figure.replace("−", "-").replace("¢", "").to_int())
+  cents.size == 3 and cents.all(figure => figure is some(-3..=3))
+}
+
+test "a pattern is tuned by keys, struck and saved, as one step of Undo" {
+  set_time_limit(120s)
+  pattern = each(Pattern.church, :temple, :lily)
+  tab = cast_at_once(pattern.label)
+  tab.press_in(tune, "enter")
+  wait(100ms)
+  expect is_within_three_cents(tab) and is_marked_true(tab) and not tab.is_visible(tune)
+  expect tab.is_focused(css("aside section"))
+  expect listed(tab) == pitches_of(tuned(pattern)) and heard().last() == listed(tab)
+
+  tab.press("ctrl+z")
+  expect listed(tab) == pitches_of(samples.cast(pattern)) and tab.is_visible(tune)
+  tab.press("ctrl+shift+z")
+  tab.reload()
+  expect listed(tab) == pitches_of(tuned(pattern)) and is_marked_true(tab)
+}
+
+test "the bowl is left as it was, with no step to undo, and the page names its prime" {
+  tab = cast_at_once("Bowl")
+  tab.click(tune)
+  wait(100ms)
+  expect tab.texts(role(:alert)) == [
+    "No way was found to tune this bell, so it's unchanged. Its prime is furthest from true, at +595¢.",
+  ]
+  expect hum(tab) == "238.7 Hz"
+  tab.click("Undo")
+  expect tab.count(css("#sheet")) == 1
+  tab.click("Lily")
+  expect tab.count(role(:alert)) == 0
+}
+
+fn start_on_lily() -> BrowserTab {
+  tab = cast_at_once("Lily")
+  tab.set_reduced_motion(false)
+  tab.click(tune)
+  tab
+}
+
+test "the brush is seen at work in the open bell, and it's over in five seconds" {
+  set_time_limit(120s)
+  tab = start_on_lily()
+  expect caption(tab) == "Looking for a way to make it true…"
+  wait(1s)
+  expect caption(tab) == "Shaving it true…" and not is_marked_true(tab)
+  expect paint_at(tab, 60.0, 300.0).r < 100
+  (place, early) = (tab.attribute(css(".brush"), "transform"), figures(tab))
+  wait(1s)
+  expect tab.attribute(css(".brush"), "transform") != place and figures(tab) != early
+  wait(3s)
+  expect tab.count(css(".brush")) == 0 and is_marked_true(tab)
+  expect heard().last() == pitches_of(tuned(:lily))
+}
+
+type Interruption = hang | undo | reload | draw_another | ask_again | shave
+
+test "however it's interrupted, the lily is as it was cast, or true" {
+  set_time_limit(120s)
+  (interruption, is_seeking) = (each(Interruption.all), each(true, false))
+  tab = start_on_lily()
+  if not is_seeking { wait(1s) }
+  match interruption {
+    :hang => tab.click("Hang it up")
+    :undo => tab.click("Undo")
+    :reload => tab.reload()
+    :draw_another => for button in ["Draw another", "Undo"] { tab.click(button) }
+    :ask_again => tab.click(tune)
+    :shave => {
+      tab.click(css("#tone-hum"))
+      aim_by_keys(tab, 0)
+      tab.press("enter")
+    }
+  }
+
+  tab.set_frame_rate(1)
+  wait(5s)
+  is_tuned = interruption is :ask_again | :shave or (not is_seeking and interruption != :undo)
+  expected = if is_tuned { tuned(:lily) } else { samples.cast(:lily) }
+  if interruption == :hang {
+    expect tab.count(css("#sheet")) == 1
+    expect tab.stored(:unsent, "row")?.contains(json.encode(expected)) == true
+  } else {
+    expect listed(tab) == pitches_of(expected) and is_marked_true(tab) == is_tuned
+    expect tab.stored(:session, "bench")?.contains(json.encode(expected)) == true
+  }
+}
