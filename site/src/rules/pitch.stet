@@ -24,8 +24,14 @@ pub fn cents_between(from_millihertz: Int, to_millihertz: Int) -> F64 {
   1200.0 * (F64(to_millihertz) / F64(from_millihertz)).log2()
 }
 
-pub fn Pitch.note(self) -> Text {
-  "{letters[@semitones.floor_mod(12)]}{@semitones.floor_div(12)}"
+pub fn cents_above_note(millihertz: Int, semitones: Int) -> F64 {
+  cents_between(concert_a_millihertz, millihertz) - 100.0 * F64(semitones - concert_a_semitones)
+}
+
+pub fn Pitch.note(self) -> Text { note_name(@semitones) }
+
+pub fn note_name(semitones: Int) -> Text {
+  "{letters[semitones.floor_mod(12)]}{semitones.floor_div(12)}"
 }
 
 pub fn Pitch.is_in_tune(self) -> Bool { @cents.abs() <= tolerated_cents }
