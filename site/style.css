@@ -114,7 +114,7 @@ h2 {
 aside {
   display: grid;
   align-content: center;
-  gap: 0.7rem;
+  gap: 0.5rem;
 }
 
 aside p { margin: 0 }

@@ -6,6 +6,7 @@ import ./picture/ripples { Sounding }
 import ./rules/bell { Bell, Cut }
 import ./rules/curve { Point }
 import ./rules/founding
+import ./rules/recasting { Note }
 import ./rules/striking { Spot, Voice }
 import ./rules/tones { Partial, Tone, full_sway }
 import ./rules/truing { Truing }
@@ -125,6 +126,11 @@ pub fn put(next: Bell?) {
   @history.change(edit @bell, it => it = copy next)
   @chosen = none
   settle()
+}
+
+pub fn recast(note: Note) {
+  put(recasting.at(@bell else return, note))
+  strike(striking.sweet_spot(@chord))
 }
 
 pub fn set_seeking(is_on: Bool) { @is_seeking = is_on }

@@ -91,3 +91,8 @@ pub fn figures(tab: BrowserTab) -> Text { tab.texts(css(".figure")).join(" ") }
 pub fn is_marked_true(tab: BrowserTab) -> Bool {
   tab.has_text(css("#verdict[role=status]"), "This bell is true")
 }
+
+pub fn recast(tab: BrowserTab, note: Str) {
+  tab.type("Recast at", note)
+  tab.click("Recast")
+}

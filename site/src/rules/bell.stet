@@ -87,3 +87,5 @@ pub fn Bell.height(self) -> Int { @rings[lip].depth }
 
 pub fn millimeters(microns: Int) -> F64 { F64(microns) / 1e3 }
 pub fn meters(microns: Int) -> F64 { F64(microns) / 1e6 }
+
+pub fn centimeters(microns: Int) -> Text { "{(F64(microns) / 1e4).to_fixed(0)} cm" }

@@ -3,11 +3,12 @@ import icons { Icon }
 import /site/src/belfry
 import /site/src/bench
 import /site/src/lathe
-import /site/src/rules/bell { Bell, Brush }
+import /site/src/rules/bell { Bell, Brush, centimeters }
 import /site/src/rules/octave
 import /site/src/rules/pitch
 import /site/src/rules/tones
 import ./goals { Goals }
+import ./recast { Recast }
 import ./tone_list { ToneList }
 
 pub view Panel(bell: Bell) {
@@ -26,6 +27,7 @@ pub view Panel(bell: Bell) {
       <TuningTools/>
     }
   </div>
+  <Recast bell={bell}/>
   <Actions/>
 }
 
@@ -71,5 +73,3 @@ fn measurements(bell: Bell) -> Text {
   weight = tones.kilograms(bell)
   "{centimeters(2 * bell.widest_radius())} wide · {centimeters(bell.height())} tall · {weight.to_fixed(if weight < 10.0 { 1 } else { 0 })} kg"
 }
-
-fn centimeters(microns: Int) -> Text { "{(F64(microns) / 1e4).to_fixed(0)} cm" }

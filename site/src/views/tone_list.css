@@ -104,6 +104,11 @@ li { margin: 0 }
   font-weight: 700;
 }
 
+/* In a short window, this leaves room for the row of bells. */
+@media (min-width: 56.01rem) and (max-height: 54rem) {
+  .tone { height: 1.55rem }
+}
+
 @keyframes flash {
   from {
     background: #fff;
