@@ -3,7 +3,9 @@ import json
 import test_tabs { BrowserTab, css, role, wait }
 import ./rules/samples
 import ./sound/speaker { Speaker }
-import ./visitor { Ear, arrive, cast_at_once, heard, hum, is_marked_true, listed, notes, recast }
+import ./visitor {
+  Ear, arrive, caption, cast_at_once, heard, hum, is_marked_true, listed, notes, press_bell, recast,
+}
 
 with test_tabs, Speaker = Ear {}
 
@@ -83,4 +85,20 @@ test "recasting calls off a search, and takes the true bell if the brush is stil
   recast(tab, "C5")
   wait(3s)
   expect hum(tab) == "523.3 Hz" and is_marked_true(tab) != is_seeking
+}
+
+test "at C7 on a phone, the church bell is struck and shaved just where it was before" {
+  tab = cast_at_once("Church bell")
+  tab.resize(360, 740)
+  recast(tab, "C7")
+  expect measurements(tab) == "9 cm wide · 8 cm tall · 0.7 kg"
+  blows = heard().size
+  press_bell(tab, -220.0, 480.0)
+  expect heard().size == blows + 1
+
+  // The wall was 43.8 mm at 224.2 Hz, so it's 4.7 mm at 2093 Hz.
+  tab.click(css("#tone-hum"))
+  press_bell(tab, 155.0, 332.0)
+  expect caption(tab).starts_with("The wall is 4.5 mm here.")
+  expect not tab.overflows_horizontally(css("html, aside section, .tone"))
 }

@@ -14,11 +14,16 @@ pub const tilt = 0.17
 pub data Camera { crown_y: F64, zoom: F64 = 1.0 }
 pub Camera is vector
 
-// Centers a bell, and moves closer to a small one.
+// How far the hanger reaches above the crown, for each unit of the crown's radius.
+const hanger_reach = 2.6
+
+// Centers a bell, and moves as close as leaves room for it and its hanger. So a shape looks the
+// same at any size.
 pub fn Camera.fitting(bell: Bell) -> Camera {
   radius = F64(bell.widest_radius()) / microns_per_unit
   height = F64(bell.height()) / microns_per_unit + radius * tilt
-  zoom = min(2.0, min(430.0 / height, 290.0 / radius))
+  hanger = hanger_reach * F64(bell.rings[0].radius) / microns_per_unit
+  zoom = min(300.0 / (height / 2.0 + hanger), min(430.0 / height, 290.0 / radius))
   Camera { crown_y: 315.0 - height * zoom / 2.0, zoom }
 }
 

@@ -70,6 +70,13 @@ view TuningTools() {
 }
 
 fn measurements(bell: Bell) -> Text {
-  weight = tones.kilograms(bell)
-  "{centimeters(2 * bell.widest_radius())} wide · {centimeters(bell.height())} tall · {weight.to_fixed(if weight < 10.0 { 1 } else { 0 })} kg"
+  "{centimeters(2 * bell.widest_radius())} wide · {centimeters(bell.height())} tall · {weight(tones.kilograms(bell))}"
 }
+
+// At a high note, a bell may weigh too little to show in kilograms.
+fn weight(kilograms: F64) -> Text {
+  if kilograms < 0.05 { return "{(1000.0 * kilograms).to_fixed(0)} g" }
+  "{kilograms.to_fixed(if kilograms < 10.0 { 1 } else { 0 })} kg"
+}
+
+expect [0.032, 0.74, 609.2].map(weight) == ["32 g", "0.7 kg", "609 kg"]
