@@ -99,9 +99,10 @@ h2 {
   stroke-linejoin: round;
 }
 
+/* A second line goes below the stage, clear of the bell and the brush. */
 .caption {
   position: absolute;
-  inset: auto 0 0;
+  inset: max(95%, 100% - 1.2em) 0 auto;
   margin: 0;
   color: var(--chalk);
   font: italic 1.1rem/1.2 var(--font-heading);
@@ -129,7 +130,11 @@ aside p { margin: 0 }
   }
 
   .floor { max-height: none }
-  .stage { width: min(100%, 120dvh) }
+
+  .stage {
+    width: min(100%, 120dvh);
+    margin-bottom: 1.1rem;
+  }
 
   h1 { font-size: 1.35rem }
 }

@@ -1,5 +1,5 @@
 import test_tabs { css }
-import ./visitor { arrive, cast, paint_at }
+import ./visitor { aim_by_keys, arrive, cast, cast_at_once, paint_at }
 
 with test_tabs
 
@@ -35,4 +35,28 @@ test "it survives someone who presses things at random" {
   tab = arrive()
   cast(tab)
   tab.run_random_steps(60)
+}
+
+test "the near edge of the open bell ends at the lip" {
+  set_time_limit(120s)
+  tab = cast_at_once(each("Church bell", "Lily"))
+  tab.click(css("#tone-hum"))
+
+  // The front of the lip is at 530, and the edge is about 25 left of the axis there.
+  expect paint_at(tab, -30.0, 526.0).a == 255
+  for x in -32..=-16 by 2 { expect paint_at(tab, F64(x), 533.0).a == 0 }
+}
+
+test "the brush at the lily's lip is clear of the caption, on any screen" {
+  set_time_limit(120s)
+  tab = cast_at_once("Lily")
+  tab.click(css("#tone-nominal"))
+  aim_by_keys(tab, 0)
+  for (width, height) in [(1280, 800), (1280, 600), (900, 700), (600, 900), (320, 640)] {
+    tab.resize(width, height)
+    (handle, words) = (tab.bounding_box(css(".handle")), tab.bounding_box(css(".caption")))
+    expect handle.y + handle.height < words.y
+    below = tab.bounding_box(css(if width < 896 { "aside" } else { "#row-title" }))
+    expect words.y + words.height <= below.y
+  }
 }

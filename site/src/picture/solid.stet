@@ -35,13 +35,21 @@ pub fn Solid.paint(self, pen: CanvasRenderingContext2D) {
   @paint_bands(pen, outside, colors, 0.0, min(@swept, pi))
   if @swept < tau {
     @paint_hollow(pen, inside)
-    @paint_cut(pen, outside + inside.reversed(), 0.0)
+    @paint_cut(pen, @profile(outside + inside.reversed(), 0.0), 0.0)
   }
 
   if @swept > pi { @paint_bands(pen, outside, colors, pi - seam, @swept) }
 
   // The sweep's leading edge only faces the viewer while it's on the left.
-  if @swept.cos() < 0.0 { @paint_cut(pen, outside + inside.reversed(), @swept) }
+  if @swept.cos() < 0.0 { @paint_cut(pen, @near_edge(outside, inside), @swept) }
+}
+
+// At a flared lip the inner face ends below the outer one. The underside between them isn't painted,
+// so this edge stops level with the outer face, or it would hang there as a spike.
+fn Solid.near_edge(self, outside: [Slice], inside: [Slice]) -> List<Point> {
+  outer = @profile(outside, @swept)
+  lowest = outer.map(place => place.y).max() else panic("a face has slices")
+  outer + @profile(inside.reversed(), @swept).map(place => point(place.x, min(place.y, lowest)))
 }
 
 // The ring that `paint` leaves showing at a place on the inside of an open bell, right of the axis.
@@ -82,9 +90,9 @@ fn Solid.paint_hollow(self, pen: CanvasRenderingContext2D, inside: [Slice]) {
   pen.restore()
 }
 
-fn Solid.paint_cut(self, pen: CanvasRenderingContext2D, edge: [Slice], angle: F64) {
+fn Solid.paint_cut(self, pen: CanvasRenderingContext2D, outline: [Point], angle: F64) {
   pen.fill_style = (@material.where_cut() * (0.4 + 0.6 * angle.cos().abs())).css()
-  trace_outline(pen, @profile(edge, angle))
+  trace_outline(pen, outline)
   pen.fill()
 }
 

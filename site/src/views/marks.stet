@@ -1,4 +1,5 @@
 // What's drawn over the painted bell.
+import math { pi }
 import /site/src/bench
 import /site/src/lathe
 import /site/src/picture/aiming
@@ -11,6 +12,10 @@ import ./moving_bell { open_sweep }
 
 const widest_halo = 34.0
 const leftmost_label = -295.0
+const brush_length = 84.0
+
+// The caption is below this.
+const lowest_handle = 550.0
 
 pub view Hanger(crown: Point) {
   <g class="hanger" transform="translate(0 {crown.y})">
@@ -56,21 +61,26 @@ pub view Motion(wall: Section, tone: Tone) {
 }
 
 pub view BrushHead(wall: Section, ring: Int) {
-  live inward = section.inward(wall.outer, ring)
-  live degrees = @inward.y.atan2(@inward.x).to_degrees()
   live place = wall.inner[ring]
+  live degrees = handle_angle(@place, section.inward(wall.outer, ring)).to_degrees()
 
   <g
     class="brush"
     class.refused={lathe.was_refused}
     transform="translate({@place.x} {@place.y}) rotate({@degrees})"
   >
-    <line class="handle" x1="30" x2="84"/>
+    <line class="handle" x1="30" x2={brush_length}/>
     for bristle in -4..=4 {
       <line class="bristle" x1={1 + bristle.abs()} y1={bristle * 4} x2="26" y2={bristle * 2}/>
     }
     <rect x="24" y="-11" width="12" height="22" rx="3"/>
   </g>
+}
+
+// The handle points straight out of the wall, or is lifted toward the axis to clear the caption.
+fn handle_angle(tip: Point, inward: Point) -> F64 {
+  steepest = ((lowest_handle - tip.y) / brush_length).clamp(-1.0, 1.0)
+  if inward.y <= steepest { inward.y.atan2(inward.x) } else { pi - steepest.asin() }
 }
 
 // It stops short while the right of the bell is cut away.
