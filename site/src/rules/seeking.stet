@@ -3,10 +3,15 @@
 // answer.
 import vectors { Vec3, vec3 }
 import ./bell { Bell, Brush, Cut, Ring, RingIndex, ring_count }
+import ./pitch
+import ./tones
 import ./trueness { Goal }
 
 const most_rounds = 40
 const moves_per_round = 8
+
+// A round that gets closer by less than this share hasn't helped.
+const least_gain = 0.02
 
 // It aims closer than it has to, which leaves room for recasting.
 const close_enough = 1.0
@@ -27,8 +32,10 @@ pub fn passes_for(bell: Bell) -> List<Cut> uses nothing {
   // It starts by an eighth of the wall at a time, and takes less whenever that stops helping.
   var stride = max(bell.rings.sum(ring => Int(ring.wall)) / ring_count / 8 / Brush.fine.depth, 1)
   for _ in 0..most_rounds {
-    if plan.misses.length() <= close_enough { break }
-    if plan.improve(bell, stride) { continue }
+    distance = plan.misses.length()
+    if distance <= close_enough { break }
+    plan.improve(bell, stride)
+    if plan.misses.length() < (1.0 - least_gain) * distance { continue }
     if stride == 1 { break }
     stride = stride.ceil_div(2)
   }
@@ -38,24 +45,27 @@ pub fn passes_for(bell: Bell) -> List<Cut> uses nothing {
   passes
 }
 
+// Nearly all of the time goes here, so the hum is only solved once.
 fn misses_of(bell: Bell) -> Misses {
-  vec3(Goal.prime.miss(bell), Goal.tierce.miss(bell), Goal.nominal.miss(bell))
+  hum = tones.millihertz(bell, :hum)
+  misses = Goal.all.map(goal => {
+    pitch.cents_between(hum, tones.millihertz(bell, goal.partial)) - F64(goal.cents)
+  })
+
+  vec3(misses[0], misses[1], misses[2])
 }
 
-// Tries a pass at each ring, and goes by what that did for as long as it's a good guide. Returns
-// false if it got no closer.
-fn Plan.improve(edit self, original: Bell, stride: Int) -> Bool {
+// Tries a pass at each ring, and goes by what that did for as long as it's a good guide.
+fn Plan.improve(edit self, original: Bell, stride: Int) {
   effects = List.filled_by(ring_count, ring => {
     @bell.shaved(Cut { ring, brush: :fine }).map(after => misses_of(after) - @misses)
   })
 
-  for made in 0..moves_per_round {
-    next = @after_best_pair(original, @choices(effects, stride)) else return made > 0
-    if next.misses.length() >= @misses.length() { return made > 0 }
+  for _ in 0..moves_per_round {
+    next = @after_best_pair(original, @choices(effects, stride)) else return
+    if next.misses.length() >= @misses.length() { return }
     self = next
   }
-
-  true
 }
 
 fn Plan.choices(self, effects: [Misses?], stride: Int) -> List<Change> {

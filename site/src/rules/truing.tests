@@ -1,5 +1,6 @@
 import ./curve { point }
 import ./patterns { Pattern }
+import ./recasting
 import ./samples {
   cast, cast_stroke, drawn, extreme_rings, odd_bell, sketched_church_bell, tube, worn,
 }
@@ -66,4 +67,10 @@ test "whatever the bell, the search ends, and any way that it finds keeps the pr
 test "it ends on the most extreme bells too, and finds no way" {
   set_time_limit(120s)
   expect find(odd_bell([each(extreme_rings), each(extreme_rings)])) is none
+}
+
+test "the church bell can be tuned at every note that it can be recast at" {
+  set_time_limit(120s)
+  recast = recasting.at(cast(:church), each(38..=84)) catch _ { panic("it fits from D3 up") }
+  expect_promises_kept(recast, find(recast) else panic("no way was found"))
 }
