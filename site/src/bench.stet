@@ -149,6 +149,13 @@ pub fn finish_replay() {
   if @replay.take() is not none { strike(striking.sweet_spot(@chord)) }
 }
 
+// Closes the bell, whether it's being tuned by hand or not.
+pub fn stop_tuning() {
+  @is_seeking = false
+  finish_replay()
+  choose_none()
+}
+
 pub live can_undo = @is_seeking or @history.can_undo()
 
 // A tuning that's still being sought isn't a step yet, but it's the last thing that was asked for.

@@ -29,7 +29,7 @@ pub fn press(event: KeyEvent) {
   match shortcut {
     :undo => bench.undo()
     :redo => bench.redo()
-    :close_bell => bench.choose_none()
+    :close_bell => bench.stop_tuning()
     :ring(place) => if not event.repeat { belfry.ring_at(place) }
   }
 }

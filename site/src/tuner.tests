@@ -109,3 +109,33 @@ test "however it's interrupted, the lily is as it was cast, or true" {
     expect tab.stored(:session, "bench")?.contains(json.encode(expected)) == true
   }
 }
+
+test "Escape calls off the search, or skips the rest of the passes" {
+  set_time_limit(120s)
+  tab = start_on_lily()
+  tab.press("escape")
+  wait(1s)
+  expect hum(tab) == "435.8 Hz" and caption(tab).starts_with("Strike it")
+  tab.click(tune)
+  wait(1s)
+  tab.press("escape")
+  expect is_marked_true(tab) and heard().last() == pitches_of(tuned(:lily))
+}
+
+test "Undo calls off the search even when there's no step to undo" {
+  tab = cast_at_once("Lily")
+  tab.reload()
+  for button in [tune, "Undo"] { tab.click(button) }
+  wait(1s)
+  expect hum(tab) == "435.8 Hz" and tab.is_disabled("Undo")
+}
+
+// It goes at the next pass, when a brush may be held on the bell.
+test "the notice that there's no way doesn't move the bell" {
+  tab = cast_at_once("Bowl")
+  tab.resize(1280, each(720, 800))
+  before = tab.bounding_box(css("#bell"))
+  tab.click(tune)
+  wait(100ms)
+  expect tab.count(role(:alert)) == 1 and tab.bounding_box(css("#bell")) == before
+}
