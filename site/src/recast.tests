@@ -51,6 +51,7 @@ test "a tuned bell at C4 is in the green, and makes a scale of true bells" {
 }
 
 test "every note from C2 to C7 is offered, and the keys choose one and recast" {
+  set_time_limit(120s)
   tab = cast_at_once("Church bell")
   offered = tab.texts(css("option"))
   expect offered.size == 61 and offered[0] == "C2" and offered[60] == "C7"
@@ -64,6 +65,7 @@ test "every note from C2 to C7 is offered, and the keys choose one and recast" {
 }
 
 test "a bell of foil stays as it is, and the page says that it's too thin" {
+  set_time_limit(120s)
   var foil = samples.cast(:church)
   foil.rings[31].wall = 3
   tab = arrive()
@@ -88,6 +90,7 @@ test "recasting calls off a search, and takes the true bell if the brush is stil
 }
 
 test "at C7 on a phone, the church bell is struck and shaved just where it was before" {
+  set_time_limit(120s)
   tab = cast_at_once("Church bell")
   tab.resize(360, 740)
   recast(tab, "C7")

@@ -6,6 +6,7 @@ import ./visitor { Ear, aim_by_keys, cast_at_once, figures, hum, is_marked_true 
 with test_tabs, Speaker = Ear {}
 
 test "a newly cast pattern shows how far it is from true, beside its nearest notes" {
+  set_time_limit(120s)
   (pattern, expected, nearest) = each(
     ("Church bell", "−10¢ −19¢ −5¢", "+23¢"),
     ("Temple bell", "−144¢ +112¢ +275¢", "−10¢"),

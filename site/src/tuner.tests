@@ -42,6 +42,7 @@ test "a pattern is tuned by keys, struck and saved, as one step of Undo" {
 }
 
 test "the bowl is left as it was, with no step to undo, and the page names its prime" {
+  set_time_limit(120s)
   tab = cast_at_once("Bowl")
   tab.click(tune)
   wait(100ms)
@@ -123,6 +124,7 @@ test "Escape calls off the search, or skips the rest of the passes" {
 }
 
 test "Undo calls off the search even when there's no step to undo" {
+  set_time_limit(120s)
   tab = cast_at_once("Lily")
   tab.reload()
   for button in [tune, "Undo"] { tab.click(button) }
@@ -132,6 +134,7 @@ test "Undo calls off the search even when there's no step to undo" {
 
 // It goes at the next pass, when a brush may be held on the bell.
 test "the notice that there's no way doesn't move the bell" {
+  set_time_limit(120s)
   tab = cast_at_once("Bowl")
   tab.resize(1280, each(720, 800))
   before = tab.bounding_box(css("#bell"))

@@ -44,8 +44,8 @@ pub fn Solid.paint(self, pen: CanvasRenderingContext2D) {
   if @swept.cos() < 0.0 { @paint_cut(pen, @near_edge(outside, inside), @swept) }
 }
 
-// At a flared lip the inner face ends below the outer one. The underside between them isn't painted,
-// so this edge stops level with the outer face, or it would hang there as a spike.
+// At a flared lip the inner face ends below the outer one. The underside between them isn't
+// painted, so this edge stops level with the outer face, or it would hang there as a spike.
 fn Solid.near_edge(self, outside: [Slice], inside: [Slice]) -> List<Point> {
   outer = @profile(outside, @swept)
   lowest = outer.map(place => place.y).max() else panic("a face has slices")

@@ -73,7 +73,9 @@ fn Plan.choices(self, effects: [Misses?], stride: Int) -> List<Change> {
   for ring, entry in effects {
     effect = entry else continue
     for passes in [stride, -min(stride, @counts[ring])] {
-      if passes != 0 { choices.push(Change { ring, passes, effect: effect * F64(passes) }) }
+      if passes != 0 {
+        choices.push(Change { ring, passes, effect: effect * F64(passes) })
+      }
     }
   }
 
@@ -102,7 +104,8 @@ fn Plan.after_best_pair(self, original: Bell, choices: [Change]) -> Plan? {
 
 // It's none if a ring would have less than half of its original wall.
 fn changed(bell: Bell, original: Bell, first: Change, second: Change) -> Bell? {
-  walls = List.filled_by(ring_count, i => bell.rings[i].wall - first.depth_at(i) - second.depth_at(i))
+  walls =
+    List.filled_by(ring_count, i => bell.rings[i].wall - first.depth_at(i) - second.depth_at(i))
   for i, wall in walls {
     if 2 * wall < original.rings[i].wall { return none }
   }

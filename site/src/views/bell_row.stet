@@ -63,7 +63,9 @@ view HungBell(entry: Hung) {
     <span class="swing" class.rung={@times_rung > 0} key={@times_rung}>
       <LittleBell bell={entry.bell} largest={@largest}/>
     </span>
-    if @is_true { <span class="true-mark"><Icon name={icons.badge_check}/>"true"</span> }
+    if @is_true {
+      <span class="true-mark"><Icon name={icons.badge_check}/>"true"</span>
+    }
     <span class="bell-note">{@note}</span>
     if belfry.hung.find_where(other => other.id == entry.id) is some(place) {
       <kbd class="wide-only">{keys.bell_keys[place].upper_ascii()}</kbd>

@@ -42,8 +42,7 @@ pub view Goals(bell: Bell) {
 fn explanation(setback: Setback, bell: Bell) -> Text {
   furthest = trueness.furthest(bell)
   match setback {
-    :no_way =>
-      "No way was found to tune this bell, so it's unchanged. Its {furthest.name} is furthest from true, at {pitch.signed(furthest.figure(bell))}."
+    :no_way => "No way was found to tune this bell, so it's unchanged. Its {furthest.name} is furthest from true, at {pitch.signed(furthest.figure(bell))}."
     :not_loaded => "The tuner couldn't be loaded. Check your connection, and try again."
   }
 }

@@ -86,10 +86,6 @@ fn handle_angle(tip: Point, inward: Point) -> F64 {
 // It stops short while the right of the bell is cut away.
 fn front_arc(wall: Section, spot: Spot) -> Text {
   edge = curve.along(wall.outer, spot.position())
-  end = aiming.on_front(
-    wall,
-    spot,
-    if bench.is_open { edge.x * open_sweep.cos() } else { edge.x },
-  )
+  end = aiming.on_front(wall, spot, if bench.is_open { edge.x * open_sweep.cos() } else { edge.x })
   "M{-edge.x} {edge.y} A{edge.x} {edge.x * tilt} 0 0 0 {end.x} {end.y}"
 }
