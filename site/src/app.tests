@@ -60,3 +60,16 @@ test "the brush at the lily's lip is clear of the caption, on any screen" {
     expect words.y + words.height <= below.y
   }
 }
+
+test "the mallet at the front of the lily's lip is clear of the caption, on any screen" {
+  set_time_limit(120s)
+  tab = cast_at_once("Lily")
+  for (width, height) in [(1280, 800), (1280, 600), (900, 700), (600, 900), (320, 640)] {
+    tab.resize(width, height)
+    for x in [-100.0, 0.0, 100.0] {
+      tab.point_at(css("#bell"), x, 535.0)
+      (handle, words) = (tab.bounding_box(css(".mallet line")), tab.bounding_box(css(".caption")))
+      expect handle.y + handle.height < words.y
+    }
+  }
+}

@@ -5,7 +5,7 @@ import /site/src/lathe
 import /site/src/picture/aiming
 import /site/src/picture/section { Section, svg_points, tilt }
 import /site/src/rules/bell { ring_count }
-import /site/src/rules/curve { Point }
+import /site/src/rules/curve { Point, point }
 import /site/src/rules/striking { Spot }
 import /site/src/rules/tones { Tone, full_sway }
 import ./moving_bell { open_sweep }
@@ -13,6 +13,10 @@ import ./moving_bell { open_sweep }
 const widest_halo = 34.0
 const leftmost_label = -295.0
 const brush_length = 84.0
+const mallet_length = 81.0
+
+// The mallet's handle points down and to the left.
+const mallet_slant = point(-0.766, 0.643)
 
 // The caption is below this.
 const lowest_handle = 550.0
@@ -31,12 +35,13 @@ pub view Hanger(crown: Point) {
 
 pub view Mallet(wall: Section, spot: Spot, x: F64) {
   live head = aiming.on_front(wall, spot, x)
+  live angle = handle_angle(@head, mallet_slant, mallet_length)
 
   <path class="aim" d={front_arc(wall, spot)}/>
   <g transform="translate({@head.x} {@head.y})">
     <g class="mallet" class.swung={bench.last_blow == spot} key={bench.times_rung}>
       <circle class="shock" r="12"/>
-      <line x2="-62" y2="52"/>
+      <line x2={mallet_length * @angle.cos()} y2={mallet_length * @angle.sin()}/>
       <circle r="12"/>
     </g>
   </g>
@@ -62,7 +67,7 @@ pub view Motion(wall: Section, tone: Tone) {
 
 pub view BrushHead(wall: Section, ring: Int) {
   live place = wall.inner[ring]
-  live degrees = handle_angle(@place, section.inward(wall.outer, ring)).to_degrees()
+  live degrees = handle_angle(@place, section.inward(wall.outer, ring), brush_length).to_degrees()
 
   <g
     class="brush"
@@ -77,10 +82,10 @@ pub view BrushHead(wall: Section, ring: Int) {
   </g>
 }
 
-// The handle points straight out of the wall, or is lifted toward the axis to clear the caption.
-fn handle_angle(tip: Point, inward: Point) -> F64 {
-  steepest = ((lowest_handle - tip.y) / brush_length).clamp(-1.0, 1.0)
-  if inward.y <= steepest { inward.y.atan2(inward.x) } else { pi - steepest.asin() }
+// A handle points in its usual direction, or is lifted to the left to clear the caption.
+fn handle_angle(tip: Point, usual: Point, length: F64) -> F64 {
+  steepest = ((lowest_handle - tip.y) / length).clamp(-1.0, 1.0)
+  if usual.y <= steepest { usual.y.atan2(usual.x) } else { pi - steepest.asin() }
 }
 
 // It stops short while the right of the bell is cut away.
