@@ -43,7 +43,7 @@ pub fn hang_octave() {
 
 // Returns false if they don't fit. The bench keeps its copy unless the row has been saved.
 fn hang_from_bench(bells: [Bell]) -> Bool {
-  if not saved_row.change(it => it.hang(bells)) { return false }
+  if not saved_row.change(it => it.hang(bells, none)) { return false }
   if not saved_row.has_failed { bench.put(none) }
   true
 }
@@ -82,6 +82,6 @@ pub action melt(id: Int) {
   (melted, place) = saved_row.change(it => it.take_down(id)) else return
   if not await toasts.show_with_button("The bell is melted down.", "Put it back") { return }
   if saved_row.change(it => it.put_back(melted, place)) { return }
-  bench.put(melted)
+  bench.put(melted.bell)
   toasts.show("The row is full, so it's on the bench.")
 }

@@ -1,13 +1,15 @@
 // The row that finished bells hang in.
 import json { Json }
 import ./bell { Bell }
+import ./striking { Spot }
 
 pub const hooks = 16
 
 // Only a row that was edited by hand gets past this.
 const last_safe_id = Int.max_value() - hooks
 
-pub data Hung { key id: Int, bell: Bell }
+// `spot` is where the bell was last struck before it was hung, if anywhere.
+pub data Hung { key id: Int, bell: Bell, spot: Spot? = none }
 
 pub type Row { pub readonly hung: List<Hung> = [], next_id: Int = 0 }
   claim @hung.size <= hooks
@@ -22,7 +24,7 @@ pub Row is Json
 pub fn Row.new() -> Row { Row {} }
 
 // One entry of a saved row. Its bell is none if that's damaged.
-pub data Found { id: Int, bell: Bell? }
+pub data Found { id: Int, bell: Bell?, spot: Spot? }
 
 // The row without its damaged bells, or none if it would be no row even with them mended.
 pub fn Row.of_found(found: [Found], next_id: Int) -> Row? {
@@ -34,8 +36,11 @@ pub fn Row.of_found(found: [Found], next_id: Int) -> Row? {
         every j, second in found { i == j or first.id != second.id }
       })
 
-  // Every sound bell hangs, unchanged and in its order, and nothing else does.
-  claim if result is some(row) { bells_of(row.hung) == found.filter_map(entry => entry.bell) }
+  // Every sound bell hangs, unchanged, with its own spot and in its order, and nothing else does.
+  claim if result is some(row) {
+    bells_and_spots(row.hung)
+      == found.filter_map(entry => entry.bell.map(bell => (bell, entry.spot)))
+  }
 
   if found.size > hooks { return none }
   var hung = List<Hung>()
@@ -45,7 +50,7 @@ pub fn Row.of_found(found: [Found], next_id: Int) -> Row? {
     }
 
     if entry.id >= next_id or found[..i].any(other => other.id == entry.id) { return none }
-    if entry.bell is some(bell) { hung.push(Hung { id: entry.id, bell }) }
+    if entry.bell is some(bell) { hung.push(Hung { id: entry.id, bell, spot: entry.spot }) }
   }
 
   Row { hung, next_id }
@@ -53,13 +58,13 @@ pub fn Row.of_found(found: [Found], next_id: Int) -> Row? {
 
 pub fn Row.free_hooks(self) -> Int { hooks - @hung.size }
 
-// Hangs all of the bells at the end, or none if they don't all fit.
-pub fn Row.hang(edit self, bells: [Bell]) -> Bool {
+// Hangs all of the bells at the end, each with this spot, or none if they don't all fit.
+pub fn Row.hang(edit self, bells: [Bell], spot: Spot?) -> Bool {
   claim never panics
   claim result == (old @hung.size + bells.size <= hooks)
   claim result or identical(self, old self)
   claim if result {
-    @hung.map(entry => entry.bell) == (old @hung).map(entry => entry.bell) + bells
+    bells_and_spots(@hung) == bells_and_spots(old @hung) + bells.map(bell => (bell, spot))
   }
 
   claim if old @next_id <= last_safe_id {
@@ -70,23 +75,23 @@ pub fn Row.hang(edit self, bells: [Bell]) -> Bool {
   if @next_id > last_safe_id { @renumber() }
   first_id = @next_id
   @next_id += bells.size
-  @hung.append(List.filled_by(bells.size, i => Hung { id: first_id + i, bell: bells[i] }))
+  @hung.append(List.filled_by(bells.size, i => Hung { id: first_id + i, bell: bells[i], spot }))
   true
 }
 
 fn Row.renumber(edit self) {
-  claim bells_of(@hung) == bells_of(old @hung) and @next_id == @hung.size
+  claim bells_and_spots(@hung) == bells_and_spots(old @hung) and @next_id == @hung.size
 
-  @hung = List.filled_by(@hung.size, id => Hung { id, bell: @hung[id].bell })
+  @hung = List.filled_by(@hung.size, id => Hung { ..@hung[id], id })
   @next_id = @hung.size
 }
 
-// Returns the bell and the place that it had, or none if it has already gone.
-pub fn Row.take_down(edit self, id: Int) -> (Bell, Size)? {
+// Returns the entry and the place that it had, or none if it has already gone.
+pub fn Row.take_down(edit self, id: Int) -> (Hung, Size)? {
   claim never panics
   claim (result is none) == (every entry in old @hung { entry.id != id })
-  claim if result is some((bell, place)) {
-    (old @hung).get(place) == Hung { id, bell } and @hung == without(old @hung, place)
+  claim if result is some((taken, place)) {
+    taken.id == id and (old @hung).get(place) == taken and @hung == without(old @hung, place)
   } else {
     identical(self, old self)
   }
@@ -96,21 +101,22 @@ pub fn Row.take_down(edit self, id: Int) -> (Bell, Size)? {
   claim every entry in old @hung { entry.id == id or @hung.has(entry) }
 
   place = try @hung.find_where(entry => entry.id == id)
-  (@hung.remove(place).bell, place)
+  (@hung.remove(place), place)
 }
 
 // Returns false if the row has filled up meanwhile. If it has grown too short, the bell goes last.
-pub fn Row.put_back(edit self, bell: Bell, place: Size) -> Bool {
+pub fn Row.put_back(edit self, taken: Hung, place: Size) -> Bool {
   spec hook = min(place, old @hung.size)
   claim never panics
   claim result == (old @hung.size < hooks)
   claim if result {
-    @hung.get(hook)?.bell == bell and bells_of(without(@hung, hook)) == bells_of(old @hung)
+    bells_and_spots(@hung).get(hook) == some((taken.bell, taken.spot))
+      and bells_and_spots(without(@hung, hook)) == bells_and_spots(old @hung)
   } else {
     identical(self, old self)
   }
 
-  if not @hang([bell]) { return false }
+  if not @hang([taken.bell], taken.spot) { return false }
   @move(@next_id - 1, place)
   true
 }
@@ -133,7 +139,9 @@ pub fn Row.move(edit self, id: Int, place: Size) {
   @hung.insert(min(place, @hung.size), moved)
 }
 
-spec fn bells_of(hung: [Hung]) -> [Bell] { hung.map(entry => entry.bell) }
+spec fn bells_and_spots(hung: [Hung]) -> [(Bell, Spot?)] {
+  hung.map(entry => (entry.bell, entry.spot))
+}
 
 spec fn without(hung: [Hung], place: Int) -> [Hung] {
   require 0 <= place < hung.size

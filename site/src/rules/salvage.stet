@@ -2,40 +2,59 @@
 import json { Json, RawJson }
 import ./bell { Bell }
 import ./row { Found, Row }
+import ./striking { Spot }
 
-pub data Salvage { row: Row = Row(), damaged_bells: Size = 0 }
+pub data Salvage { row: Row = Row(), damaged_bells: Size = 0, damaged_spots: Size = 0 }
 
 data RawRow is Json { hung: List<RawHung> = [], next_id: Int = 0 }
-data RawHung { id: Int, bell: RawJson? = none }
+data RawHung { id: Int, bell: RawJson? = none, spot: RawJson? = none }
 
-// What the page writes on either side of a bell.
+// What the page writes on either side of a bell and its spot.
 const before_bell = `"bell":`
+const before_spot = `,"spot":`
 const next_entry = `},{"id":`
 const end_of_entries = `}],"next_id":`
 
 // Returns none if the damage is to the row itself.
 pub fn read(text: Str) -> Salvage? {
   raw = try (json.try_decode<RawRow>(text) else json.try_decode<RawRow>(try blank_garbled(text)))
-  found = raw.hung.map(entry => Found { id: entry.id, bell: read_bell(entry.bell?.text() else "") })
+  found = raw.hung.map(entry => Found {
+    id: entry.id,
+    bell: entry.sound_bell(),
+    spot: entry.sound_spot(),
+  })
+
   Salvage {
     row: try Row.of_found(found, raw.next_id),
     damaged_bells: found.count(entry => entry.bell is none),
+    damaged_spots: raw.hung.count(entry => entry.has_lost_only_its_spot()),
   }
 }
 
-fn read_bell(text: Str) -> Bell? { json.try_decode<Bell>(text) }
+fn RawHung.sound_bell(self) -> Bell? { json.try_decode<Bell>(try @bell?.text()) }
+fn RawHung.sound_spot(self) -> Spot? { json.try_decode<Spot>(try @spot?.text()) }
 
-// A bell that's no longer JSON spoils the whole text. This finds each bell by what's around it,
-// and puts null for any that can't be read.
+fn RawHung.has_lost_only_its_spot(self) -> Bool {
+  @spot is not none and @sound_spot() is none and @sound_bell() is not none
+}
+
+// A bell or a spot that's no longer JSON spoils the whole text. This finds each by what's around
+// it, and puts null for any that can't be read.
 fn blank_garbled(text: Str) -> Text? {
   pieces = text.split_text(before_bell)
   var mended = Text(try pieces.first())
   for piece in pieces[1..] {
-    after_bell = if piece.contains(next_entry) { next_entry } else { end_of_entries }
-    (bell, rest) = piece.cut_text(after_bell)
-    kept = if read_bell(bell) is none { "null" } else { bell }
-    mended.add("{before_bell}{kept}{after_bell}{try rest}")
+    after_entry = if piece.contains(next_entry) { next_entry } else { end_of_entries }
+    (entry, rest) = piece.cut_text(after_entry)
+    (bell, spot) = entry.cut_text(before_spot)
+    mended.add(before_bell + sound_or_null<Bell>(bell))
+    if spot is some(written) { mended.add(before_spot + sound_or_null<Spot>(written)) }
+    mended.add(after_entry + try rest)
   }
 
   mended
+}
+
+fn sound_or_null<T: Json + Owned>(text: Str) -> Str {
+  if json.try_decode<T>(text) is none { "null" } else { text }
 }

@@ -1,19 +1,34 @@
+import ./row { Hung }
 import ./samples { tube }
 
-fn three_tubes() -> Row {
+// Each has a spot of its own, or else none has.
+fn three_tubes(has_spots: Bool) -> Row {
   var row = Row()
-  expect row.hang(List.filled_by(3, i => tube(wall: i + 1)))
+  for i in 0..3 {
+    expect row.hang([tube(wall: i + 1)], if has_spots { Spot.on_ring(i + 10) } else { none })
+  }
+
   row
 }
 
-test "a sound row is read as it was saved, however it's spaced" (seeds: List<Int>) {
+test "a sound row is read as it was saved, however it's spaced" (seeds: List<(Int, Spot?)>) {
   var row = Row()
-  for seed in seeds {
-    if samples.drawn(seed) is some(bell) { _ = row.hang([samples.worn(bell, seed)]) }
+  for (seed, spot) in seeds {
+    if samples.drawn(seed) is some(bell) { _ = row.hang([samples.worn(bell, seed)], spot) }
   }
 
   expect read(json.encode(row)) == Salvage { row }
   expect read(json.pretty(json.encode(row))) == Salvage { row }
+}
+
+// Junk that looks like the edge of an entry is damage to the row itself.
+fn has_an_edge(junk: Str) -> Bool {
+  [`"bell":`, `},{"id":`, `}],"next_id":`].any(edge => junk.contains(edge))
+}
+
+fn spoil(text: Str, from: u16, length: u16, junk: Str) -> Text {
+  start = Int(from) % text.size
+  text.first_bytes(start) + junk + text.last_bytes(max(0, text.size - start - length))
 }
 
 test "whatever replaces a stretch of one bell, the others are read exactly" (
@@ -21,25 +36,53 @@ test "whatever replaces a stretch of one bell, the others are read exactly" (
   length: u16,
   junk: Text,
 ) {
-  // Junk that looks like the edge of an entry is damage to the row itself.
-  if [`"bell":`, `},{"id":`, `}],"next_id":`].any(edge => junk.contains(edge)) { return }
-  row = three_tubes()
+  if has_an_edge(junk) { return }
+  row = three_tubes(each(true, false))
   place = each(0..3)
   bell = json.encode(row.hung[place].bell)
-  start = Int(from) % bell.size
-  spoiled = bell.first_bytes(start) + junk + bell.last_bytes(max(0, bell.size - start - length))
+  spoiled = spoil(bell, from, length, junk)
 
   // The change may happen to leave a bell.
   expected = List
     .filled_by(3, i => if i == place {
-      json.try_decode<Bell>(spoiled)
+      json.try_decode<Bell>(spoiled).map(left => Hung { ..row.hung[i], bell: left })
     } else {
-      some(row.hung[i].bell)
+      some(row.hung[i])
     })
     .filter_map(it => it)
   found = read(json.encode(row).replace(bell, spoiled)) else panic("the row itself is sound")
-  expect found.row.hung.map(entry => entry.bell) == expected
-  expect found.damaged_bells == 3 - expected.size
+  expect found.row.hung == expected
+  expect found.damaged_bells == 3 - expected.size and found.damaged_spots == 0
+}
+
+test "whatever replaces a stretch of one spot, no bell and no other spot is lost" (
+  from: u16,
+  length: u8,
+  junk: Text,
+) {
+  if has_an_edge(junk) { return }
+  row = three_tubes(true)
+  place = each(0..3)
+  spot = json.encode(row.hung[place].spot)
+  spoiled = spoil(spot, from, length, junk)
+
+  var expected = copy row.hung
+  expected[place].spot = json.try_decode<Spot>(spoiled)
+  found = read(json.encode(row).replace(spot, spoiled)) else panic("the row itself is sound")
+  expect found.row.hung == expected and found.damaged_bells == 0
+  expect found.damaged_spots == expected.count(entry => entry.spot is none)
+}
+
+test "a spot that's off the wall is a damaged one" {
+  row = three_tubes(true)
+  spoiled = each(
+    `{"ring":32,"part":0,"whole":1}`,
+    `{"ring":-1,"part":0,"whole":1}`,
+    `{"ring":10,"part":2,"whole":1}`,
+    `{"ring":10,"part":0,"whole":0}`,
+  )
+  found = read(json.encode(row).replace(json.encode(row.hung[0].spot), spoiled))
+  expect found?.damaged_spots == 1 and found?.row.hung[0] == Hung { id: 0, bell: tube(wall: 1) }
 }
 
 test "a hook that has lost its bell counts as a damaged one" {
@@ -48,12 +91,12 @@ test "a hook that has lost its bell counts as a damaged one" {
 }
 
 test "a row that's cut short anywhere is refused whole" {
-  text = json.encode(three_tubes())
+  text = json.encode(three_tubes(each(true, false)))
   for size in 0..text.size { expect read(text.first_bytes(size)) is none }
 }
 
 test "damage to the row itself isn't hidden by damage to a bell" {
-  row = three_tubes()
+  row = three_tubes(each(true, false))
   text = json.encode(row).replace(json.encode(row.hung[1].bell), each("0", "\{"))
   expect read(text)?.damaged_bells == 1
   for (sound, damaged) in [

@@ -1,4 +1,5 @@
 // A blow wakes each tone by as much as that tone moves the place that's hit.
+import json { Json }
 import ./bell { Bell, RingIndex, lip, ring_count }
 import ./tones { Partial, Tone, full_sway }
 import ./turning
@@ -9,6 +10,8 @@ pub type Share = Int where 0 <= it <= 2 * full_sway
 // fraction so that a still point can be hit exactly, and not just nearly.
 pub data Spot { ring: RingIndex, part: Share, whole: Share }
   where ring < lip and part <= whole and whole > 0
+
+pub Spot is Json
 
 pub fn Spot.on_ring(ring: RingIndex) -> Spot {
   claim result.ring * result.whole + result.part == ring * result.whole
