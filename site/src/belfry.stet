@@ -21,8 +21,9 @@ pub var playing: Piece? = none
 pub fn ring(entry: Hung) {
   chord = tones.of(entry.bell)
   @times_rung.get_or_insert(entry.id, 0) += 1
+  spot = striking.hung_spot(chord, entry.spot)
   Speaker.play(:noise(:knock))
-  Speaker.play(:ring(:hung(entry.id), striking.voices(chord, striking.sweet_spot(chord))))
+  Speaker.play(:ring(:hung(entry.id), striking.voices(chord, spot)))
 }
 
 pub fn ring_at(place: Int) {
@@ -43,7 +44,15 @@ pub fn hang_octave() {
 
 // Returns false if they don't fit. The bench keeps its copy unless the row has been saved.
 fn hang_from_bench(bells: [Bell]) -> Bool {
-  if not saved_row.change(it => it.hang(bells, none)) { return false }
+  last_blow = bench.last_blow
+  if not saved_row.change(it => it.hang(bells, last_blow)) { return false }
+  if last_blow is some(spot)
+      and bells.any(bell => striking.hung_spot(tones.of(bell), spot) != spot) {
+    toasts.show(
+      "Its note would be too faint where you last struck it, so it rings in its usual place."
+    )
+  }
+
   if not saved_row.has_failed { bench.put(none) }
   true
 }

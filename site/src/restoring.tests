@@ -5,7 +5,7 @@ import ./rules/bell { Cut, lip }
 import ./rules/patterns { Pattern }
 import ./rules/samples { extreme_rings, odd_bell, tube }
 import ./sound/speaker { Speaker }
-import ./visitor { Ear, heard, listed, notes, pitches_of }
+import ./visitor { Ear, heard, listed, notes, pitches_of, ring_by_key }
 
 with test_tabs, Speaker = Ear {}
 
@@ -101,6 +101,15 @@ test "a row that an earlier version saved opens whole, and its melted bells stay
   tab.store(:unsent, "row", damaged_row(:blank))
   tab.reload()
   expect notes(tab) == "" and alerts(tab) == row_is_unread
+}
+
+test "bells that were saved with no place of their own are struck at the lip, as they were" {
+  set_time_limit(120s)
+  bells = three_bells()
+  tab = arrive_with(row: row_of([bells[0], bells[2]]), area: each(row_areas))
+  expect notes(tab) == "A3 A4" and alerts(tab) == ""
+  expect ring_by_key(tab, "1") == "100% 53% 100% 55% 100% 55% 100% 48%"
+  expect ring_by_key(tab, "2") == "100% 25% 100% 100% 71% 100% 7% 82%"
 }
 
 test "an earlier version's row is left alone until a change to it has been saved" {

@@ -1,7 +1,8 @@
 // The things that a visitor does, for the page tests to share.
 import test_tabs { BrowserTab, css, open_tab, wait }
 import ./rules/bell { Bell }
-import ./rules/tones
+import ./rules/striking { Voice }
+import ./rules/tones { full_sway }
 import ./sound/speaker { Speaker }
 import ./sound/synth { Sound }
 
@@ -51,6 +52,45 @@ pub fn heard() -> List<List<Text>> {
     :ring(_, voices) = call.args.sound else return none
     voices.map(voice => "{(F64(voice.millihertz) / 1000.0).to_fixed(1)} Hz")
   })
+}
+
+// The voices of each blow on a hung bell, leaving out the first `skipped` sounds.
+pub fn row_blows(skipped: Size = 0) -> List<List<Voice>> {
+  Speaker.play.calls[skipped..].filter_map(call => {
+    :ring(:hung(_), voices) = call.args.sound else return none
+    voices
+  })
+}
+
+// How much of each tone sounds, written as the page lists it. A silent tone has no voice.
+pub fn levels_of(voices: [Voice]) -> Text {
+  voices
+    .map(voice => if 100 * voice.loudness < full_sway {
+      "<1%"
+    } else {
+      "{(100 * voice.loudness).ceil_div(full_sway)}%"
+    })
+    .join(" ")
+}
+
+// Presses a bell's key, and gives the levels that it rings with.
+pub fn ring_by_key(tab: BrowserTab, key: Str) -> Text {
+  before = Speaker.play.calls.size
+  tab.press(key)
+  row_blows(skipped: before).map(voices => levels_of(voices)).join(", ")
+}
+
+// The figures under "Last blow".
+pub fn last_blow(tab: BrowserTab) -> Text { tab.texts(css(".level")).join(" ") }
+
+// Moves the mallet this many rings up from where the keys left it, or the lip, and strikes.
+pub fn strike_by_keys(tab: BrowserTab, rings_up: Int) {
+  tab.press_in(css("#bell"), "left")
+  for _ in 0..rings_up.abs() {
+    tab.press(if rings_up > 0 { "up" } else { "down" })
+  }
+
+  tab.press("enter")
 }
 
 // The color of the bell's canvas at a point on the stage.

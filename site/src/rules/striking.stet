@@ -132,6 +132,32 @@ pub fn sweet_spot(tones: [Tone]) -> Spot {
   Spot.on_ring(best else panic("a bell has rings"))
 }
 
+// Where the row strikes a bell: where it was last struck, unless that would lose its note.
+pub fn hung_spot(tones: [Tone], last_blow: Spot?) -> Spot {
+  require 1 <= tones.size <= Partial.all.size
+  claim never panics
+  claim if last_blow is some(spot) and 8 * loudness(tones[0], spot) >= full_sway {
+    result == spot
+  } else {
+    result == sweet_spot(tones)
+  }
+
+  // Whatever the last blow was, the bell's note is loud enough to hear.
+  claim if any sway in tones[0].sways { sway.abs() == full_sway } {
+    8 * loudness(tones[0], result) >= full_sway
+  }
+
+  if last_blow is some(spot) and loudness(tones[0], spot) >= full_sway / 8 { return spot }
+  sweet_spot(tones)
+}
+
+pub proof fn a_hung_bell_is_never_mute(bell: Bell, last_blow: Spot?) {
+  spec chord = tones.of(bell)
+  claim any voice in voices(chord, hung_spot(chord, last_blow)) {
+    voice.millihertz == chord[0].millihertz
+  }
+}
+
 // One tone, as it's handed to the synthesizer.
 pub data Voice { millihertz: Int, loudness: Int }
 

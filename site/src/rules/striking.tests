@@ -58,3 +58,23 @@ test "the sweet spot is a church bell's lip, and wakes the hum of an hourglass t
   expect loudness(hourglass[0], Spot.on_ring(lip)) < full_sway / 100
   expect loudness(hourglass[0], sweet_spot(hourglass)) > full_sway / 2
 }
+
+test "a hung bell is struck at its last blow, if that has an eighth of its lowest tone" {
+  ramp = Tone {
+    partial: :hum,
+    millihertz: 220_000,
+    sways: List.filled_by(ring_count, i => tones.Sway(i * full_sway / lip)),
+  }
+
+  expect hung_spot([ramp], Spot.on_ring(4)) == Spot.on_ring(4)
+  expect hung_spot([ramp], Spot { ring: 3, part: 999, whole: 1_000 }) == Spot.on_ring(lip)
+  expect hung_spot([ramp], none) == Spot.on_ring(lip)
+}
+
+test "wherever a drawn bell was last struck, the row gives an eighth of its hum" (
+  seed: Int,
+  last_blow: Spot?,
+) {
+  all = tones.of(samples.worn(samples.drawn(seed) else return, seed))
+  expect all[0].partial == :hum and 8 * loudness(all[0], hung_spot(all, last_blow)) >= full_sway
+}

@@ -13,7 +13,8 @@ pub view Help(on.close) {
       </p>
       <p>
         "A blow wakes a tone by as much as that tone moves the place you hit, which the violet halo "
-        "shows. At a still point it doesn't move at all, so it stays silent."
+        "shows. At a still point it doesn't move at all, so it stays silent. A bell that you hang "
+        "is rung where you last struck it, unless its hum would be too faint there."
       </p>
       <p>
         "Shaving makes the wall floppier, which lowers a tone, and lighter, which raises it. Which "
