@@ -83,6 +83,12 @@ task perform {
   @playing = none
 }
 
+// The copy is struck as the row strikes it, so that hanging it again keeps the sound.
+pub fn copy_to_bench(entry: Hung) {
+  bench.put(copy entry.bell)
+  bench.strike(striking.hung_spot(bench.chord, entry.spot))
+}
+
 pub fn move(id: Int, place: Size) { saved_row.change(it => it.move(id, place)) }
 
 pub action melt(id: Int) {
@@ -91,6 +97,6 @@ pub action melt(id: Int) {
   (melted, place) = saved_row.change(it => it.take_down(id)) else return
   if not await toasts.show_with_button("The bell is melted down.", "Put it back") { return }
   if saved_row.change(it => it.put_back(melted, place)) { return }
-  bench.put(melted.bell)
+  copy_to_bench(melted)
   toasts.show("The row is full, so it's on the bench.")
 }

@@ -59,6 +59,34 @@ test "a bell keeps its place when it's moved, melted and put back, and in any ta
   }
 }
 
+test "a copy is struck where the row strikes it, and rings the same when it's hung" {
+  set_time_limit(120s)
+  tab = hang_two()
+  tab.reload()
+  before = heard().size
+  tab.click(css(".hooks li:last-child [data-tip='Copy to the bench']"))
+  expect last_blow(tab) == at_waist and heard()[before..] == [listed(tab)]
+  tab.click("Hang it up")
+  expect ring_by_key(tab, "3") == at_waist
+
+  // The bench has the same bell already, but with another blow.
+  for place in [2, 1] {
+    tab.click(css(".hooks li:nth-child({place}) [data-tip='Copy to the bench']"))
+  }
+
+  expect last_blow(tab) == at_lip
+}
+
+test "a melted bell that has lost its hook brings its place to the bench" {
+  set_time_limit(120s)
+  tab = cast_at_once("Church bell")
+  strike_by_keys(tab, 12)
+  for button in ["Hang a scale", "Lily", "Hang a scale", "Bowl"] { tab.click(button) }
+  tab.click(css(".hooks li:first-child [data-tip='Melt down']"))
+  for button in ["Hang it up", "Put it back"] { tab.click(button) }
+  expect tab.is_visible("A bell in A3") and last_blow(tab) == at_waist
+}
+
 test "a blow between two rings is kept exactly" {
   set_time_limit(120s)
   tab = cast_at_once("Church bell")
@@ -166,4 +194,6 @@ test "a blow that would lose the bell's note gives way to the lip, and the page 
 
   tab.click(each("Hang it up", "Hang a scale"))
   expect tab.is_visible(too_faint) and ring_by_key(tab, "1") == at_lip
+  tab.click("Copy the A3 bell to the bench")
+  expect last_blow(tab) == at_lip
 }

@@ -2,7 +2,6 @@
 import icons { Icon }
 import extra/sortable { Sortable }
 import /site/src/belfry
-import /site/src/bench
 import /site/src/keys
 import /site/src/rules/music { Piece }
 import /site/src/rules/pitch
@@ -91,6 +90,6 @@ view HungBell(entry: Hung) {
 
 // On a phone, the bench may have been scrolled out of sight.
 fn copy_to_bench(entry: Hung) {
-  bench.put(copy entry.bell)
+  belfry.copy_to_bench(entry)
   Window.scroll_into_view("stage")
 }
