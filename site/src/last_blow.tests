@@ -44,6 +44,29 @@ test "each bell rings where it was last struck, by pointer, by key and in change
   expect levels_since(before) == [at_waist, at_lip, at_waist, at_lip, at_lip, at_waist]
 }
 
+// How far down each bell's picture its dot is, from 0 at the crown to 1 at the front of the lip.
+fn dots(tab: BrowserTab) -> List<F64> {
+  fronts = tab.bounding_boxes(css(".hooks polygon:nth-of-type(12)"))
+  marks = tab.bounding_boxes(css(".dot"))
+  List.filled_by(
+    marks.size,
+    i => (marks[i].y + marks[i].height / 2.0 - fronts[i].y) / fronts[i].height,
+  )
+}
+
+test "a dot on each bell shows where it's struck" {
+  set_time_limit(120s)
+  tab = hang_two()
+  tab.click("Church bell")
+  strike_by_keys(tab, 32)
+  tab.click("Hang it up")
+  [first, second, third] = dots(tab) else panic("each bell has a dot")
+  expect first.is_near(1.0, 0.02) and 0.55 < second < 0.6
+
+  // A blow on the crown gives way to the lip.
+  expect third.is_near(1.0, 0.02)
+}
+
 test "a bell keeps its place when it's moved, melted and put back, and in any tab" {
   set_time_limit(120s)
   watching = arrive()

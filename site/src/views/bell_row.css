@@ -87,9 +87,12 @@ h2 {
   transform-origin: top;
 }
 
+/* A dot on the lip may reach just past the picture. */
 .swing :global(svg) {
   width: 100%;
   height: auto;
+  overflow: visible;
+  clip-path: inset(-4px);
 }
 
 .ringer:hover .swing { filter: brightness(1.2) }

@@ -6,6 +6,8 @@ import /site/src/keys
 import /site/src/rules/music { Piece }
 import /site/src/rules/pitch
 import /site/src/rules/row { Hung }
+import /site/src/rules/striking
+import /site/src/rules/tones
 import /site/src/rules/trueness
 import ./little_bell { LittleBell, extent }
 
@@ -50,6 +52,7 @@ view PlayButton(piece: Piece) {
 view HungBell(entry: Hung) {
   live note = pitch.name_of(entry.bell)
   live is_true = trueness.is_true(entry.bell)
+  live spot = striking.hung_spot(tones.of(entry.bell), entry.spot)
   live times_rung = belfry.times_rung.get(entry.id) else 0
 
   // An instrument sounds on the press. A click with no press behind it comes from the keyboard.
@@ -60,7 +63,7 @@ view HungBell(entry: Hung) {
     on.click={if event.click_count == 0 { belfry.ring(entry) }}
   >
     <span class="swing" class.rung={@times_rung > 0} key={@times_rung}>
-      <LittleBell bell={entry.bell} largest={@largest}/>
+      <LittleBell bell={entry.bell} spot={@spot} largest={@largest}/>
     </span>
     if @is_true {
       <span class="true-mark"><Icon name={icons.badge_check}/>"true"</span>
