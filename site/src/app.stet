@@ -57,6 +57,11 @@ view Troubles() {
       "{saved_row.damaged_bells.with_noun("bell", "bells")} in your saved row couldn't be read."
     </p>
   }
+  if saved_row.damaged_spots > 0 {
+    <p class="refusal" role="alert">
+      "Where to strike {saved_row.damaged_spots.with_noun("bell", "bells")} in your saved row couldn't be read."
+    </p>
+  }
   if bench.is_unreadable {
     <p class="refusal" role="alert">"The bell that was on the bench couldn't be read."</p>
   }

@@ -234,6 +234,21 @@ test "sound bells hang in order between any kinds of damage, which is counted" {
   }
 }
 
+test "a damaged place costs no bell and no other place, and is set aside with a notice" {
+  set_time_limit(120s)
+  church = json.encode(samples.cast(:church)) + `,"spot":`
+  spoiled = each(`{"ring":20,"part":0,"whole":0}`, `{"ring":20,"pa`)
+  damaged = row_of([church + spoiled, church + `{"ring":20,"part":0,"whole":1}`])
+  tab = arrive_with(row: damaged, bench: saved_bench(json.encode(samples.cast(:bowl))))
+  expect alerts(tab) == "Where to strike 1 bell in your saved row couldn't be read."
+  tab.click("Hang it up")
+  tab.reload()
+  expect notes(tab) == "A3 A3 B♭3" and alerts(tab) == ""
+  expect ring_by_key(tab, "1") == "100% 53% 100% 55% 100% 55% 100% 48%"
+  expect ring_by_key(tab, "2") == "64% 62% 23% 100% 3% 3% <1% 76%"
+  expect tab.stored(:unsent, "row.unread") == damaged
+}
+
 type RowChange = hang | move | melt
 
 // Returns what a row of A3 and A4 should become, with the Bowl on the bench.

@@ -22,6 +22,7 @@ live reading: Salvage? = if @text is some(text) { salvage.read(text) } else { Sa
 pub live has_failed = @saved.has_failed
 pub live is_unreadable = @reading is none
 pub live damaged_bells = @reading?.damaged_bells else 0
+pub live damaged_spots = @reading?.damaged_spots else 0
 
 // The slot has any change that couldn't be saved, and the last row that it could read.
 pub live value: Row = if @has_failed { @saved.value } else { @reading?.row else @saved.value }
