@@ -2,8 +2,8 @@
 import test_tabs { BrowserTab, css, wait }
 import ./sound/speaker { Speaker }
 import ./visitor {
-  Ear, aim_by_keys, arrive, cast_at_once, heard, last_blow, levels_of, listed, notes, press_bell,
-  recast, ring_by_key, row_blows, strike_by_keys,
+  Ear, aim_by_keys, arrive, caption, cast_at_once, heard, last_blow, levels_of, listed, notes,
+  press_bell, recast, ring_by_key, row_blows, strike_by_keys,
 }
 
 with test_tabs, Speaker = Ear {}
@@ -201,6 +201,19 @@ test "a true bell has the same name, mark and pitches wherever it's struck" {
   expect after_tuning != higher_up and notes(tab) == "A3 A3" and tab.count(css(".true-mark")) == 2
   expect ring_by_key(tab, "1") == after_tuning and heard().last() == pitches
   expect ring_by_key(tab, "2") == higher_up and heard().last() == pitches
+}
+
+test "a blow during the show of a tuning keeps its place, on the true bell" {
+  set_time_limit(120s)
+  tab = cast_at_once("Lily")
+  tab.set_reduced_motion(false)
+  tab.click("Tune it for me")
+  wait(1s)
+  strike_by_keys(tab, 6)
+  expect caption(tab) == "Shaving it true…"
+  for button in ["Hang it up", "Undo"] { tab.click(button) }
+  strike_by_keys(tab, 6)
+  expect ring_by_key(tab, "1") == last_blow(tab) and tab.count(css(".true-mark")) == 1
 }
 
 test "a blow that would lose the bell's note gives way to the lip, and the page says so" {

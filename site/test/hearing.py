@@ -58,6 +58,20 @@ def test_a_tone_is_missing_after_a_blow_at_its_still_point(browser):
     hear(tab, [hum, tierce], without=[prime])
 
 
+def test_it_is_missing_in_the_row_too_after_the_browser_is_killed(browser):
+    tab = cast_church_bell(browser)
+    pitches = listed_pitches(tab)
+    for button in ["Prime", "Strike its still point", "Hang it up"]:
+        tab.click(button)
+    time.sleep(2)
+    browser.kill()
+    browser.start()
+    tab = browser.open_tab(MICROPHONE)
+    wait_for("the row", lambda: tab.texts(".bell-note") == ["A3"])
+    tab.press("1")
+    hear(tab, [pitches["Hum"], pitches["Tierce"]], without=[pitches["Prime"]])
+
+
 def test_a_key_or_a_finger_starts_the_sound_on_a_later_visit(browser):
     cast_church_bell(browser).click("Hang it up")
     for ring in [lambda tab: tab.press("1"), lambda tab: tab.tap("A3")]:
