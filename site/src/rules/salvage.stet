@@ -41,18 +41,17 @@ fn RawHung.has_lost_only_its_spot(self) -> Bool {
 // A bell or a spot that's no longer JSON spoils the whole text. This finds each by what's around
 // it, and puts null for any that can't be read.
 fn blank_garbled(text: Str) -> Text? {
-  pieces = text.split_text(before_bell)
-  var mended = Text(try pieces.first())
-  for piece in pieces[1..] {
-    after_entry = if piece.contains(next_entry) { next_entry } else { end_of_entries }
-    (entry, rest) = piece.cut_text(after_entry)
-    (bell, spot) = entry.cut_text(before_spot)
-    mended.add(before_bell + sound_or_null<Bell>(bell))
-    if spot is some(written) { mended.add(before_spot + sound_or_null<Spot>(written)) }
-    mended.add(after_entry + try rest)
-  }
+  var entries = text.split_text(next_entry)
+  (last, rest) = (try entries.pop()).cut_text(end_of_entries)
+  entries.push(last)
+  entries.map(blank_entry).join(next_entry) + end_of_entries + try rest
+}
 
-  mended
+fn blank_entry(entry: Str) -> Text {
+  (id, some(contents)) = entry.cut_text(before_bell) else return entry
+  (bell, spot) = contents.cut_text(before_spot)
+  mended = id + before_bell + sound_or_null<Bell>(bell)
+  if spot is some(text) { mended + before_spot + sound_or_null<Spot>(text) } else { mended }
 }
 
 fn sound_or_null<T: Json + Owned>(text: Str) -> Str {

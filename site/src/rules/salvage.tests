@@ -21,9 +21,9 @@ test "a sound row is read as it was saved, however it's spaced" (seeds: List<(In
   expect read(json.pretty(json.encode(row))) == Salvage { row }
 }
 
-// Junk that looks like the edge of an entry is damage to the row itself.
-fn has_an_edge(junk: Str) -> Bool {
-  [`"bell":`, `},{"id":`, `}],"next_id":`].any(edge => junk.contains(edge))
+// Damage that looks like the edge of an entry is damage to the row itself.
+fn has_an_edge(spoiled: Str) -> Bool {
+  [`},{"id":`, `}],"next_id":`].any(edge => spoiled.contains(edge))
 }
 
 fn spoil(text: Str, from: u16, length: u16, junk: Str) -> Text {
@@ -36,11 +36,11 @@ test "whatever replaces a stretch of one bell, the others are read exactly" (
   length: u16,
   junk: Text,
 ) {
-  if has_an_edge(junk) { return }
   row = three_tubes(each(true, false))
   place = each(0..3)
   bell = json.encode(row.hung[place].bell)
   spoiled = spoil(bell, from, length, junk)
+  if has_an_edge(spoiled) { return }
 
   // The change may happen to leave a bell.
   expected = List
@@ -60,17 +60,25 @@ test "whatever replaces a stretch of one spot, no bell and no other spot is lost
   length: u8,
   junk: Text,
 ) {
-  if has_an_edge(junk) { return }
   row = three_tubes(true)
   place = each(0..3)
   spot = json.encode(row.hung[place].spot)
   spoiled = spoil(spot, from, length, junk)
+  if has_an_edge(spoiled) { return }
 
   var expected = copy row.hung
   expected[place].spot = json.try_decode<Spot>(spoiled)
   found = read(json.encode(row).replace(spot, spoiled)) else panic("the row itself is sound")
   expect found.row.hung == expected and found.damaged_bells == 0
   expect found.damaged_spots == expected.count(entry => entry.spot is none)
+}
+
+test "damage that spells a bell's own key costs no other" {
+  row = three_tubes(true)
+  (text, bell, spot) =
+    (json.encode(row), json.encode(row.hung[0].bell), json.encode(row.hung[0].spot))
+  expect read(text.replace(bell, spoil(bell, 8, 0, `bell"`)))?.row.hung == row.hung[1..]
+  expect read(text.replace(spot, spoil(spot, 2, 0, `bell":`)))?.damaged_spots == 1
 }
 
 test "a spot that's off the wall is a damaged one" {
