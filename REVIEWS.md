@@ -83,3 +83,60 @@ README.md names each of these gaps, and each could hurt.
 - **A hung bell doesn't sound its note if that's under 20 Hz.** A wide bell that I shaved thin all
   over hung as "G♯-1", with nothing at its 12.8 Hz hum and no notice. It takes a great deal of
   shaving.
+
+## 2027-01-08, second review, at 04577e2
+
+I read the code and the earlier tickets, and worked the released site in Chromium where the first
+review hadn't. I tried a hidden tab, a server that drops out, bells drawn with both sides, Caps Lock
+and AZERTY, double clicks, a held Enter, moving bells by touch, and by keys while another tab melts.
+I also tried three earlier builds beside this one, killing the browser under a held brush, 16
+recastings in a row, and about 500 random steps with the animations on. No proved rule failed, and
+nothing panicked. The code hasn't changed since the first review, and I didn't repeat its bugs.
+
+### Bugs, worst first
+
+**5. A bell that's drawn with both sides can be cast with a folded top that wasn't drawn.**
+
+- Input: draw one stroke through (−200, 450), (−140, 150), (140, 152) and (200, 450), where x is from
+  the center line. That's a cowbell's outline, whose flat top drops by two pixels.
+- Right answer: the cowbell, as from its other end, with a level top, or from one side alone. Each
+  of those gives 590 to 594 kg, and a hum of 183.0 or 183.1 Hz. README.md says that the bell has the
+  stroke's shape, and founding.tests that a side drawn "on both sides" makes the same bell.
+- What it did: it cast a 746 kg bell with a hum of 188.9 Hz, and a lid on top. From the crown, the
+  wall runs out to a radius of 25 cm, back in to 6 cm, and out again, which takes up half of the 33
+  rings. The sheet showed no such fold during the stroke, and there was no notice.
+- With each corner up to 6 pixels astray, 6 of 20 such outlines were folded. A church bell's
+  outline, with a flat top that dropped by one pixel, was a 660 kg B♭3 in place of a 615 kg A3.
+
+**6. One failed download leaves the page mute until it's reloaded, and it blames the browser.**
+
+- Input: open the page, let the connection drop, and press "Church bell". Bring the connection back,
+  wait ten seconds, choose the hum, hang the bell and ring it. I had the server drop its connections,
+  since the sound still loads under DevTools' "offline".
+- Right answer: sound once the connection is back, or a notice that says what's wrong. "Tune it for
+  me" does both in the same case.
+- What it did: every blow was silent, and the page never asked for the sound's script again. It said
+  "This browser won't play the bells. Their sound needs Web Audio, over https.", which was false, and
+  gives no reason to reload. A reload brought the sound back.
+
+**7. Switching tabs during "Tune it for me" leaves the brush scraping until you come back.**
+
+- Input: with animations on, cast the Temple bell, press "Tune it for me", and switch to another tab
+  a second later. It's the same if you switch at once, during the search.
+- Right answer: the noise stops. The tuner's ticket (a6bd2e9) says that it's over in five seconds,
+  and README.md that the show is shortened if the search is slow.
+- What it did: three minutes later, the hidden tab still said "Shaving it true…", and was still
+  scraping, with peaks of 0.09 at Web Audio's output, where a blow has about 0.45. It only ended when
+  the tab was shown again. The bell was true, and nothing was lost.
+
+### For the owner to decide
+
+- **Undo only goes back 200 steps,** which neither the page nor README.md says. Each click of the
+  brush is a step. I had the Temple bell tuned, made 205 single passes, and undid all that I could.
+  It stopped at +8¢, −3¢ and +4¢, and the true bell was gone.
+- **Going back to the last version loses every bell's place,** as README.md warns. I hung a bell
+  that was struck 12 rings up, served 1979baf again, and hung the Lily there. The first bell was
+  back at its lip, with no notice. A tab that was left open from before the upgrade did no harm,
+  since it refused to save and said so.
+- **A scale loses a silent tone,** as README.md also warns. With the Church bell struck at its
+  prime's still point, the prime is silent in the first bell and "<1%" in the other seven.
