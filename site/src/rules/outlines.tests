@@ -1,6 +1,8 @@
 // What's cast from a stroke that has two sides, or a line across its mouth.
-import ./bell { Bell }
+import random
+import ./bell { Bell, ring_count }
 import ./curve { Point, point }
+import ./founding { Cast, microns_per_unit }
 import ./samples
 import ./tones { kilograms }
 
@@ -61,4 +63,92 @@ test "a wall that curls in, an undercut waist and a brim are all part of the bel
   expect_near(undercut, 576.0, 278.5)
   expect_near(cast_through([(0, 120), (90, 130), (120, 440), (260, 450)]), 802.0, 245.3)
   expect_near(samples.cast(:church), 609.0, 224.2)
+}
+
+fn between(edit dice: random.Rng, low: Int, high: Int) -> F64 {
+  F64(low + dice.below(high - low + 1))
+}
+
+// A shoulder, a waist and a lip. The wall may flare or narrow toward the mouth.
+fn any_wall(edit dice: random.Rng) -> List<Point> {
+  [(130, 150), (230, 300), (420, 500)].map(((high, low)) => {
+    point(between(edit dice, 70, 240), between(edit dice, high, low))
+  })
+}
+
+fn mirrored(line: [Point]) -> List<Point> { line.map(place => point(-place.x, place.y)) }
+
+// Like a mouse's, its points are whole pixels.
+fn cast_by_mouse(corners: [Point], is_backward: Bool = false) -> Cast {
+  stroke = traced(corners).map(place => point(place.x.round(), place.y.round()))
+  founding.cast(if is_backward { stroke.reversed() } else { stroke })
+}
+
+fn ring_on_sheet(made: Cast, i: Int) -> Point {
+  ring = made.bell.rings[i]
+  point(F64(ring.radius), F64(ring.depth)) / microns_per_unit + point(0, made.crown_y)
+}
+
+// The furthest that any ring is from its fellow, in the sheet's units.
+fn distance(first: Cast, second: Cast) -> F64 {
+  gaps = List.filled_by(ring_count, i => ring_on_sheet(first, i) - ring_on_sheet(second, i))
+  gaps.map(gap => gap.length()).max() else panic("a bell has rings")
+}
+
+test "any whole outline casts one of its sides, and the same from either end" (seed: u32) {
+  var dice = random.new(seed)
+  right = any_wall(edit dice)
+  left = mirrored(right).map(place => {
+    place + point(between(edit dice, -6, 6), between(edit dice, -6, 6))
+  })
+
+  // Its top is flat or pointed. It's left open, or else closed from any of its corners.
+  rise = if dice.below(2) == 0 { 0.0 } else { between(edit dice, 1, 60) }
+  crown = point(0, (left[0].y + right[0].y) / 2.0 - rise)
+  open = left.reversed() + [crown] + right
+  start = dice.below(open.size)
+  outline = if dice.below(2) == 0 { open } else { open[start..] + open[..=start] }
+
+  made = cast_by_mouse(outline)
+  sides = [left, right, [crown].list() + left, [crown].list() + right]
+  expect sides.any(side => distance(made, cast_by_mouse(side)) < 3.0)
+  expect distance(made, cast_by_mouse(outline, is_backward: true)) < 3.0
+}
+
+test "any line across the mouth that's within one in twenty of level changes nothing" (seed: u32) {
+  var dice = random.new(seed)
+  side = [point(0, 120)].list() + any_wall(edit dice)
+  lip = side[3]
+  length = between(edit dice, 40, 2 * lip.x.to_int_clamped(0, 340))
+  slope = [-1.0, 0.0, 0.1, dice.float(), 1.0][dice.below(5)] / 20.0
+  closed = side + [lip + point(-length, slope * length)]
+  for corners in [closed, mirrored(closed)] {
+    for is_backward in [false, true] {
+      expect cast_by_mouse(corners, is_backward: is_backward) == cast_by_mouse(side)
+    }
+  }
+}
+
+// It may rise, hook and cross itself, but only one corner is near the bottom.
+fn scribble_on_one_side(seed: Int) -> List<Point> {
+  var dice = random.new(seed)
+  var corners = List.filled_by(1 + dice.below(7), _ => {
+    point(between(edit dice, 0, 340), between(edit dice, 60, 440))
+  })
+
+  corners.insert(dice.below(corners.size + 1), point(between(edit dice, 0, 340), 490))
+  traced(if dice.below(2) == 0 { corners } else { mirrored(corners) })
+}
+
+// The figure was taken before whole outlines or mouths had rules of their own.
+test "a stroke on one side, with no line across its mouth, casts the bell that it always has" {
+  var checksum = 0
+  for seed in 0..500 {
+    made = founding.cast(scribble_on_one_side(seed)) catch _ { continue }
+    for ring in made.bell.rings {
+      checksum = (31 * checksum + ring.radius + 7 * ring.depth + ring.wall) % 1_000_000_007
+    }
+  }
+
+  expect checksum == 794_227_416
 }
