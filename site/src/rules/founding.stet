@@ -16,6 +16,9 @@ const least_radius = 40.0
 const least_height = 70.0
 const smoothing_passes = 12
 
+// The steepest line across the mouth. It's one in twenty, with room for the shake of a hand.
+const mouth_slope = 1.0 / 16.0
+
 pub type Flaw = too_short | too_narrow
 
 // `crown_y` is where the bell's top is on the sheet, so that it can appear just where it was drawn.
@@ -29,7 +32,7 @@ pub fn cast(stroke: [Point]) -> Cast fails Flaw uses nothing {
   claim never panics
   claim terminates
 
-  side = falling_side(stroke.filter(place => place.is_finite()).map(on_sheet))
+  side = falling_side(tallest_piece(stroke.filter(place => place.is_finite()).map(on_sheet)))
   if height(side) < least_height { fail Flaw.too_short }
   if widest(side) < least_radius { fail Flaw.too_narrow }
 
@@ -37,32 +40,114 @@ pub fn cast(stroke: [Point]) -> Cast fails Flaw uses nothing {
   Cast { bell: bell_along(profile), crown_y: profile[0].y }
 }
 
-// People draw downward, upward, or over the top from lip to lip. In each case, the side is the
-// longer fall from the stroke's highest point.
+// The center line cuts a stroke into pieces, and this gives the tallest, on the right-hand side. A
+// piece may stray over the line by the crown's radius, since the wall never comes nearer than that.
+fn tallest_piece(stroke: [Point]) -> List<Point> {
+  proved require every place in stroke { is_on_sheet(place) }
+  claim every place in result { is_on_sheet(place) }
+
+  mirrored = stroke.map(place => point(-place.x, place.y))
+  (right, left) = (tallest_on_right(stroke), tallest_on_right(mirrored))
+  if is_larger(left, right) { left } else { right }
+}
+
+fn tallest_on_right(stroke: [Point]) -> List<Point> {
+  proved require every place in stroke { is_on_sheet(place) }
+  claim every place in result { is_on_sheet(place) }
+
+  var tallest = List<Point>(), start = 0
+  for end in 0..=stroke.size {
+    if end < stroke.size and stroke[end].x >= -crown_radius { continue }
+    if start < end and is_larger(stroke[start..end], tallest) {
+      tallest = stroke[start..end].list()
+    }
+
+    start = end + 1
+  }
+
+  tallest
+}
+
+// Of two that are as tall, the wider is the larger.
+fn is_larger(piece: [Point], other: [Point]) -> Bool {
+  if height(piece) == height(other) {
+    widest(piece) > widest(other)
+  } else {
+    height(piece) > height(other)
+  }
+}
+
+// People draw downward or upward, and may turn back. In each case, the side is the longer fall from
+// the stroke's highest point.
 fn falling_side(stroke: [Point]) -> List<Point> {
   proved require every place in stroke { is_on_sheet(place) }
   claim is_side(result)
 
-  (onward, backward) = (fall(stroke), fall(stroke.reversed()))
-  if height(onward) >= height(backward) { onward } else { backward }
+  (onward, backward) = (from_top(stroke), from_top(stroke.reversed()))
+  fall(down_to_lip(if height(onward) >= height(backward) { onward } else { backward }))
 }
 
-// Goes on from the first of the highest points. Rings can only be stacked, so it leaves out
-// whatever turns back up. A level line is followed outward, but not in, where it would close the
-// mouth.
-fn fall(stroke: [Point]) -> List<Point> {
+// Goes on from the first of the highest points.
+fn from_top(stroke: [Point]) -> List<Point> {
   proved require every place in stroke { is_on_sheet(place) }
-  claim is_side(result)
+  claim every place in result { is_on_sheet(place) }
 
-  if stroke.is_empty() { return [] }
   var top = 0
   for i, place in stroke {
     if place.y < stroke[top].y { top = i }
   }
 
+  stroke[top..].list()
+}
+
+// The lip is the last of the lowest points, unless that's on a line across the mouth. Then it's the
+// corner where that line leaves the wall.
+fn down_to_lip(stroke: [Point]) -> List<Point> {
+  proved require every place in stroke { is_on_sheet(place) }
+  claim every place in result { is_on_sheet(place) }
+
+  if stroke.is_empty() { return [] }
+  var lowest = 0
+  for i, place in stroke {
+    if place.y >= stroke[lowest].y { lowest = i }
+  }
+
+  var corner = lowest
+  for i in reverse 0..lowest {
+    if jut(stroke[i]) > jut(stroke[corner]) and crosses_mouth(stroke[i..], lowest - i) {
+      corner = i
+    }
+  }
+
+  stroke[..=corner].list()
+}
+
+// How far down and out a point is. Depth counts for more, so that a wall which curls in is kept.
+fn jut(place: Point) -> F64 { place.x + 4.0 * place.y }
+
+// Whether the line starts with a stretch that runs inward, is nearly level, and takes in its lowest
+// point. It's judged as a whole, since a mouse draws a gentle slope as steep little steps.
+fn crosses_mouth(line: [Point], lowest: Size) -> Bool {
+  require lowest < line.size
+
+  var top = line[0].y
+  for i, place in line {
+    top = min(top, place.y)
+    if i >= lowest and line[lowest].y - top <= mouth_slope * (line[0].x - place.x) { return true }
+  }
+
+  false
+}
+
+// Rings can only be stacked, so this leaves out whatever turns back up. A level line is followed
+// outward, but not in.
+fn fall(stroke: [Point]) -> List<Point> {
+  proved require every place in stroke { is_on_sheet(place) }
+  claim is_side(result)
+
   var side = List<Point>()
-  for place in stroke[top..] {
-    next = point(max(place.x.abs(), crown_radius), place.y)
+  for place in stroke {
+    next = point(max(place.x, crown_radius), place.y)
     if side.last() is some(last) {
       if next.y < last.y or (next.y == last.y and next.x <= last.x) { continue }
     }
@@ -142,8 +227,9 @@ fn microns(units: F64) -> Int {
   (units * microns_per_unit).round().to_int() else panic("the sheet is finite")
 }
 
-fn height(side: [Point]) -> F64 {
-  if side.is_empty() { 0.0 } else { side[side.size - 1].y - side[0].y }
+fn height(line: [Point]) -> F64 {
+  levels = line.map(place => place.y)
+  (levels.max() else 0.0) - (levels.min() else 0.0)
 }
 
 fn widest(side: [Point]) -> F64 { side.map(place => place.x).max() else 0.0 }
