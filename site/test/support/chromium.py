@@ -4,6 +4,7 @@ import functools
 import http.server
 import json
 import os
+import pathlib
 import shutil
 import signal
 import subprocess
@@ -85,13 +86,33 @@ class Browser:
         self.profile, self.port, self.last_id = profile, port, 0
         self.start()
 
-    def start(self):
+    def start(self, *options):
         # Chromium talks on descriptors 3 and 4, and quits when they close.
         shell = ["sh", "-c", 'exec "$@" 3<&0 4>&1 </dev/null >/dev/null 2>&1', "sh"]
         pipe = subprocess.PIPE
-        self.process = subprocess.Popen(
-            shell + command_line(self.profile), stdin=pipe, stdout=pipe, start_new_session=True
-        )
+        command = [*shell, *command_line(self.profile), *options]
+        self.process = subprocess.Popen(command, stdin=pipe, stdout=pipe, start_new_session=True)
+
+    def restore(self, *fragments):
+        """Starts a killed browser, and gives the tabs that it reopens at these fragments."""
+        # A headless browser has no Restore button, so it's told that it was closed properly.
+        path = pathlib.Path(self.profile, "Default", "Preferences")
+        preferences = json.loads(path.read_text()) if path.exists() else {}
+        preferences.setdefault("profile", {})["exit_type"] = "Normal"
+        path.write_text(json.dumps(preferences))
+        self.start("--restore-last-session")
+        return [self.find_tab(fragment) for fragment in fragments]
+
+    def find_tab(self, fragment):
+        address = f"http://127.0.0.1:{self.port}/{fragment}"
+        (target,) = wait_for(f"the tab {fragment}", lambda: [
+            it["targetId"] for it in self.call("Target.getTargets")["targetInfos"]
+            if it["url"] == address
+        ])
+        self.call("Target.activateTarget", targetId=target)
+        tab = self.attach(target, address)
+        wait_for("the page", lambda: tab.texts("h1"))
+        return tab
 
     def quit(self):
         self.process.communicate()
@@ -120,19 +141,23 @@ class Browser:
             message += byte
         return json.loads(message)
 
-    def open_tab(self, first_script="", host="127.0.0.1"):
-        """The tab asks for less motion, so that a bell is cast at once."""
+    def open_tab(self, first_script="", host="127.0.0.1", fragment=""):
         target = self.call("Target.createTarget", url="about:blank")["targetId"]
+        tab = self.attach(target, f"http://{host}:{self.port}/{fragment}")
+        tab.call("Page.addScriptToEvaluateOnNewDocument", source=first_script)
+        tab.load()
+        return tab
+
+    def attach(self, target, address):
+        """The tab asks for less motion, so that a bell is cast at once."""
         session = self.call("Target.attachToTarget", targetId=target, flatten=True)["sessionId"]
-        tab = Tab(functools.partial(self.call, session=session), f"http://{host}:{self.port}/")
+        tab = Tab(functools.partial(self.call, session=session), address)
         tab.call("Page.enable")
         tab.call("Runtime.enable")
-        tab.call("Page.addScriptToEvaluateOnNewDocument", source=first_script)
         screen = {"width": 1280, "height": 800, "deviceScaleFactor": 1, "mobile": False}
         tab.call("Emulation.setDeviceMetricsOverride", **screen)
         less_motion = {"name": "prefers-reduced-motion", "value": "reduce"}
         tab.call("Emulation.setEmulatedMedia", features=[less_motion])
-        tab.load()
         return tab
 
 
@@ -142,6 +167,11 @@ class Tab:
 
     def load(self):
         self.call("Page.navigate", url=self.address)
+        wait_for("the page", lambda: self.texts("h1"))
+
+    def reload(self):
+        self.evaluate("document.querySelector('h1').remove()")
+        self.call("Page.reload")
         wait_for("the page", lambda: self.texts("h1"))
 
     def evaluate(self, expression):

@@ -1,0 +1,72 @@
+#!/usr/bin/env -S python3 -B
+"""Kills the browser and has it restore its tabs, which no page test can do."""
+import time
+
+from support.chromium import run_tests, wait_for
+
+# By then Chromium has written a new tab's own storage to disk, and it won't again for a minute.
+SETTLED = 12
+
+# A change that's this many seconds old has to outlast a crash.
+GRACE = 2
+
+CHURCH, BOWL = "224.2 Hz", "238.7 Hz"
+
+
+def hum(tab):
+    return "".join(tab.texts("#tone-hum .hertz"))
+
+
+def crash(browser, *fragments):
+    time.sleep(GRACE)
+    browser.kill()
+    return browser.restore(*fragments)
+
+
+def expect_hum(tab, hertz):
+    wait_for(f"a hum of {hertz}", lambda: hum(tab), lambda it: it == hertz)
+    assert tab.texts("[role=alert]:not(:empty)") == []
+
+
+def recast(tab, note):
+    tab.evaluate(f"""{{
+        const notes = document.querySelector("aside select");
+        notes.value = [...notes.options].find(it => it.text == "{note}").value;
+        for (const kind of ["input", "change"]) notes.dispatchEvent(new Event(kind, {{ bubbles: true }}));
+    }}""")
+    tab.click("Recast")
+
+
+def test_a_restored_tab_has_its_last_change(browser):
+    tab = browser.open_tab(fragment="#only")
+    tab.click("Church bell")
+    time.sleep(SETTLED)
+    tab.click("Tune it for me")
+    wait_for("a true bell", lambda: tab.texts("#verdict") == ["This bell is true"])
+    recast(tab, "C4")
+    expect_hum(tab, "261.6 Hz")
+
+    (tab,) = crash(browser, "#only")
+    expect_hum(tab, "261.6 Hz")
+    tab.reload()
+    expect_hum(tab, "261.6 Hz")
+    assert tab.texts("#verdict") == ["This bell is true"]
+
+
+def test_another_restored_tab_keeps_its_own_bench(browser):
+    first = browser.open_tab(fragment="#first")
+    first.click("Church bell")
+    second = browser.open_tab(fragment="#second")
+    for button in ["Draw another", "Lily"]:
+        second.click(button)
+    time.sleep(SETTLED)
+    for button in ["Draw another", "Bowl"]:
+        second.click(button)
+
+    first, second = crash(browser, "#first", "#second")
+    expect_hum(second, BOWL)
+    expect_hum(first, CHURCH)
+
+
+if __name__ == "__main__":
+    run_tests(globals())
