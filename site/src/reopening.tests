@@ -1,6 +1,6 @@
 // Which bench a tab starts with.
 import random
-import test_tabs { BrowserTab, css, open_blank_tab }
+import test_tabs { BrowserTab, css, open_blank_tab, wait }
 import ./rules/bell { Bell, Cut, lip }
 import ./rules/patterns { Pattern }
 import ./rules/samples
@@ -54,6 +54,10 @@ test "a reload gives a tab its own bench, and a new tab gets the one that change
 // An open tab, what its bench should have, and what Undo would bring back.
 data Visit { tab: BrowserTab, bell: Bell?, earlier: List<Bell?> = [] }
 
+fn Visit.shows(self, bell: Bell?) -> Bool {
+  listed(@tab) == (bell.map(it => pitches_of(it)) else [])
+}
+
 type Step = open | close | reload | undo | shave | hang | draw_another
 
 // Each step that works on a bell casts one instead if there's none.
@@ -101,8 +105,100 @@ test "whatever is done in up to three tabs, each has its own bench, and a new on
     }
 
     for visit in visits {
-      expect listed(visit.tab) == (visit.bell.map(bell => pitches_of(bell)) else [])
+      expect visit.shows(visit.bell)
       expect visit.tab.browser_messages().is_empty()
     }
   }
+}
+
+// A tab's own storage, which is what the browser copies to duplicate it, or writes to disk.
+data Session { texts: List<(Text, Text?)>, bell: Bell? }
+
+fn Visit.session(self) -> Session {
+  texts = @tab.stored_keys(:session).map(key => (copy key, @tab.stored(:session, key)))
+  Session { texts, bell: @bell }
+}
+
+fn reopen(session: Session) -> Visit {
+  tab = open_blank_tab()
+  tab.set_reduced_motion(true)
+  for (key, text) in session.texts { tab.store(:session, key, text, is_heard: false) }
+  tab.visit("/")
+  wait(1s)
+  Visit { tab, bell: session.bell }
+}
+
+type Happening = shave | draw_another | reload | duplicate | write_to_disk | crash
+
+test "after any crash, the tab that changed last has that change, and no other tab gets it" {
+  set_time_limit(240s)
+  var dice = random.new(each(0..3))
+  var visits: List<Visit> = [Visit { tab: new_tab(), bell: none }]
+  var on_disk: List<Session> = [visits[0].session()], changed_last: Int? = none
+  for _ in 0..24 {
+    i = dice.below(visits.size)
+    match Happening.all[dice.below(Happening.all.size)] {
+      :duplicate if visits.size < 3 => {
+        visits.push(reopen(visits[i].session()))
+        on_disk.push(visits[visits.size - 1].session())
+      }
+      :reload => visits[i].tab.reload()
+      :write_to_disk => on_disk[i] = visits[i].session()
+      :crash => {
+        for visit in visits { visit.tab.close() }
+        for j in 0..visits.size {
+          newest = copy visits[j].bell
+          visits[j] = reopen(on_disk[j])
+          if j == changed_last { visits[j].bell = newest }
+        }
+      }
+      other => {
+        visits[i].change(if other == :shave { :shave } else { :draw_another }, :lily)
+        changed_last = i
+      }
+    }
+
+    for visit in visits { expect visit.shows(visit.bell) }
+  }
+}
+
+test "a restored tab takes its last change even if that's put back a moment after it opens" {
+  set_time_limit(120s)
+  var visit = Visit { tab: new_tab(), bell: none }
+  visit.change(:shave, :lily)
+  (session, early) = (visit.session(), visit.tab.stored(:unsent, "last-bench"))
+  visit.change(each(Step.shave, :hang), :lily)
+  late = visit.tab.stored(:unsent, "last-bench")
+  visit.tab.store(:unsent, "last-bench", early, is_heard: false)
+  visit.tab.close()
+
+  restored = reopen(session)
+  expect restored.shows(session.bell)
+  restored.tab.store(:unsent, "last-bench", late)
+  expect restored.shows(visit.bell)
+  restored.tab.reload()
+  expect restored.shows(visit.bell)
+}
+
+test "a tab never goes back to an older change of its own" {
+  set_time_limit(120s)
+  var visit = Visit { tab: new_tab(), bell: none }
+  visit.change(:shave, :lily)
+  early = visit.tab.stored(:unsent, "last-bench")
+  visit.change(:shave, :lily)
+  visit.tab.store(:unsent, "last-bench", early)
+  visit.tab.reload()
+  expect visit.shows(visit.bell)
+}
+
+test "a tab keeps its bench when its duplicate changes, even once that has closed" {
+  set_time_limit(120s)
+  var original = Visit { tab: new_tab(), bell: none }
+  original.change(:shave, :lily)
+  var twin = reopen(original.session())
+  twin.change(:shave, :lily)
+  expect original.shows(original.bell) and twin.shows(twin.bell)
+  twin.tab.close()
+  original.tab.reload()
+  expect original.shows(original.bell)
 }
