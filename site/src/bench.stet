@@ -12,9 +12,11 @@ import ./rules/tones { Partial, Tone, full_sway }
 import ./rules/truing { Truing }
 import ./saved_row
 import ./sound/speaker { Speaker }
+import ./this_tab
 
-data Kept is Json { bell: Bell? = none }
-data Last is Json { bell: Bell? = none, changed_ms: Int = 0 }
+// `changes` counts a tab's changes to its bench, and `tab` is the id of the one that made the last.
+data Kept is Json { bell: Bell? = none, changes: Int = 0 }
+data Last is Json { bell: Bell? = none, changed_ms: Int = 0, tab: Text? = none, changes: Int = 0 }
 
 const bench_key = "bench"
 
@@ -80,6 +82,8 @@ task open {
     take_last()
   }
 
+  recover_own_change()
+
   // An earlier version of the page may have left a bell here, and remembered no last bench.
   await sleep(saved_row.recovery_time)
   if @bell is not none and @last.found is none and not @last.is_unreadable { save_as_last() }
@@ -90,23 +94,33 @@ task keep {
 
   if @bell == @kept.value.bell { return }
   (@new_since_ms, @came_unreadable) = (none, false)
-  @kept.set(Kept { bell: @bell })
+  @kept.set(Kept { bell: @bell, changes: @kept.value.changes.checked_add(1) else 0 })
   save_as_last()
 }
 
 fn save_as_last() {
-  @last.set(Last { bell: @bell, changed_ms: Clock.now().ms() })
+  changes = @kept.value.changes
+  @last.set(Last { bell: @bell, changed_ms: Clock.now().ms(), tab: this_tab.id, changes })
 }
 
 fn take_last() {
   (@bell, @came_unreadable) = (@last.value.bell, @last.is_unreadable)
-  if @bell != @kept.value.bell { @kept.set(Kept { bell: @bell }) }
+  if @bell != @kept.value.bell { @kept.set(Kept { ..@kept.value, bell: @bell }) }
   settle()
+}
+
+// A crash can take a minute of changes from a tab's own bench, but the last bench outlasts it.
+fn recover_own_change() {
+  if @last.value.tab != this_tab.id or @kept.is_unreadable { return }
+  if @last.value.changes <= @kept.value.changes { return }
+  @kept.set(Kept { bell: @last.value.bell, changes: @last.value.changes })
+  take_last()
 }
 
 // What a crash took is put back a moment after the page opens. Unlike another tab's change, it's
 // older than this tab, unless the clock has been set back.
 fn catch_up() {
+  recover_own_change()
   opened_ms = @new_since_ms.take() else return
   if @last.value.changed_ms < opened_ms <= Clock.now().ms() { take_last() }
 }

@@ -10,7 +10,7 @@ SETTLED = 12
 # A change that's this many seconds old has to outlast a crash.
 GRACE = 2
 
-CHURCH, BOWL = "224.2 Hz", "238.7 Hz"
+CHURCH, BOWL, LILY = "224.2 Hz", "238.7 Hz", "435.8 Hz"
 
 
 def hum(tab):
@@ -52,20 +52,34 @@ def test_a_restored_tab_has_its_last_change(browser):
     expect_hum(tab, "261.6 Hz")
     assert tab.texts("#verdict") == ["This bell is true"]
 
+    # The browser hasn't had time to write the restored tab's storage again.
+    recast(tab, "A3")
+    (tab,) = crash(browser, "#only")
+    expect_hum(tab, "220.0 Hz")
 
-def test_another_restored_tab_keeps_its_own_bench(browser):
+
+def duplicate(browser, tab, fragment):
+    """A window that a page opens gets a copy of its storage, as a duplicate does."""
+    tab.call("Runtime.evaluate", expression=f"void window.open('{fragment}')", userGesture=True)
+    return browser.find_tab(fragment)
+
+
+def test_other_restored_tabs_keep_their_own_benches(browser):
     first = browser.open_tab(fragment="#first")
     first.click("Church bell")
     second = browser.open_tab(fragment="#second")
     for button in ["Draw another", "Lily"]:
         second.click(button)
+    duplicate(browser, second, "#twin")
+    second = browser.find_tab("#second")
     time.sleep(SETTLED)
     for button in ["Draw another", "Bowl"]:
         second.click(button)
 
-    first, second = crash(browser, "#first", "#second")
+    first, second, twin = crash(browser, "#first", "#second", "#twin")
     expect_hum(second, BOWL)
     expect_hum(first, CHURCH)
+    expect_hum(twin, LILY)
 
 
 if __name__ == "__main__":
