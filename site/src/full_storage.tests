@@ -1,4 +1,5 @@
 // What becomes of the row when the browser can't save it for a while.
+import random
 import test_tabs { BrowserTab, css, wait }
 import ./sound/speaker { Speaker }
 import ./visitor { Ear, arrive, notes }
@@ -57,5 +58,59 @@ test "a second change that can't be saved says so, though the first's notice was
     tab.click("Melt down the {note} bell")
     expect says_unsaved(tab)
     dismiss_notices(tab)
+  }
+}
+
+type Change = hang | melt | move | melt_and_put_back
+
+// Returns the notes that the row should then have. It hangs a bell if there are too few to change.
+fn change_row(tab: BrowserTab, change: Change, edit dice: random.Rng) -> List<Text> {
+  var row = tab.texts(css(".bell-note"))
+  if change == :hang or row.size < 2 {
+    (pattern, note) = [("Church bell", "A3"), ("Bowl", "B♭3"), ("Lily", "A4")][dice.below(3)]
+    if tab.is_visible("Draw another") { tab.click("Draw another") }
+    tab.click(pattern)
+
+    // The bench has a notice of its own.
+    dismiss_notices(tab)
+    tab.click("Hang it up")
+    row.push(note)
+  } else if change == :move {
+    tab.press_in(css(".hooks li:first-child > button:first-child"), "space")
+    for key in ["right", "space"] { tab.press(key) }
+    row.swap(0, 1)
+  } else {
+    tab.press_in(css(".hooks li:first-child [data-tip='Melt down']"), "enter")
+    if change == :melt { _ = row.remove(0) } else { tab.click("Put it back") }
+  }
+
+  row
+}
+
+test "as storage fills and empties, each change in either tab is saved for both, or says it isn't" {
+  set_time_limit(240s)
+  var dice = random.new(each(0..3))
+  tabs = [new_tab(), new_tab()]
+  var saved = ""
+  for _ in 0..14 {
+    is_full = dice.below(2) == 0
+    for tab in tabs { tab.set_storage_full(is_full) }
+    tab = tabs[dice.below(2)]
+    changed = change_row(tab, Change.all[dice.below(Change.all.size)], edit dice).join(" ")
+    expect notes(tab) == changed
+    if is_full {
+      // A change that only takes back an unsaved one needs no room.
+      expect says_unsaved(tab) or changed == saved
+    } else {
+      saved = changed
+      expect tabs.all(it => notes(it) == saved) and not says_unsaved(tab)
+    }
+
+    dismiss_notices(tab)
+  }
+
+  for tab in tabs {
+    tab.reload()
+    expect notes(tab) == saved
   }
 }
