@@ -1,5 +1,6 @@
 // Keeps the row in the browser, where it outlasts a crash.
 import storage
+import widgets/toasts
 import ./rules/row { Row }
 import ./rules/salvage { Salvage }
 
@@ -16,7 +17,7 @@ live former = storage.slot(row_key, Row(), shows_notice: false)
 // A slot refuses a row with any damage, so that it sets the text aside before saving over it. The
 // sound bells have to be read from the text itself.
 var text = saved_text()
-live other_tabs = storage.watch(row_key, on.outside_change: @text = saved_text())
+live other_tabs = storage.watch(row_key, on.outside_change: read_again())
 live reading: Salvage? = if @text is some(text) { salvage.read(text) } else { Salvage {} }
 
 pub live has_failed = @saved.has_failed
@@ -24,8 +25,11 @@ pub live is_unreadable = @reading is none
 pub live damaged_bells = @reading?.damaged_bells else 0
 pub live damaged_spots = @reading?.damaged_spots else 0
 
-// The slot has any change that couldn't be saved, and the last row that it could read.
-pub live value: Row = if @has_failed { @saved.value } else { @reading?.row else @saved.value }
+// Changes that couldn't be saved wait for the next save, unless another tab's comes first.
+var unsaved: Row? = none
+
+// The slot has the last row that it could read.
+pub live value: Row = @unsaved else @reading?.row else @saved.value
 
 // A reload can cancel the crash-proof copy of the last change. Any write has it made again.
 task copy_again {
@@ -36,17 +40,28 @@ task copy_again {
 // A former row only moves at its first change. As the page opens, it may just be standing in for a
 // later one, which a crash took and which is about to be put back.
 pub fn change<R: Owned>(make_change: pure fn(edit Row) -> R) -> R {
-  had_moved = has_moved()
-  @text = saved_text()
-  newest = copy @value
-  answer = @saved.change(it => {
-    it = copy newest
-    make_change(edit it)
-  })
+  (had_moved, had_failed) = (has_moved(), @has_failed)
+  read_again()
+  var row = copy @value
+  answer = make_change(edit row)
+
+  // After a failure, the slot's own `change` would refuse for good if another tab had saved since.
+  @saved.set(row)
+  @unsaved = if @has_failed { row } else { none }
+
+  // The slot only gives notice of the first failure in a run.
+  if had_failed and @has_failed {
+    toasts.show("That change to the row couldn't be saved.", kind: :error)
+  }
 
   if has_moved() and not had_moved { close_former() }
-  @text = saved_text()
+  read_again()
   answer
+}
+
+fn read_again() {
+  newest = saved_text()
+  if newest != @text { (@text, @unsaved) = (newest, none) }
 }
 
 // One last save there sets any damaged text aside. The word that's left isn't a row, so a tab that
