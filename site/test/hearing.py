@@ -7,6 +7,7 @@ from support.chromium import INSECURE_HOST, run_tests, wait_for
 
 MICROPHONE = (pathlib.Path(__file__).parent / "support/microphone.js").read_text()
 NOTICE = "This browser won't play the bells. Their sound needs Web Audio, over https."
+NOT_LOADED = "The sound couldn't be loaded. Check your connection, and strike a bell to try again."
 
 # In the analyser's decibels, where a fresh hum is about -35.
 LOUD, AUDIBLE, SILENT = -50, -80, -100
@@ -121,6 +122,23 @@ def test_a_browser_with_no_web_audio_is_told_so_and_the_rest_works(browser):
 
 def test_so_is_a_visitor_over_plain_http(browser):
     expect_notice(browser.open_tab(host=INSECURE_HOST))
+
+
+def expect_alerts(tab, alerts):
+    wait_for(alerts, lambda: tab.texts("aside [role=alert]"), lambda it: it == alerts)
+
+
+def test_a_sound_that_could_not_be_loaded_says_so_and_is_heard_at_the_next_blow(browser):
+    tab = browser.open_tab(MICROPHONE)
+    browser.server.is_down = True
+    tab.click("Church bell")
+    expect_alerts(tab, [NOT_LOADED])
+
+    browser.server.is_down = False
+    tab.click("Hang it up")
+    tab.click("Ring the A3 bell")
+    hear(tab, [HUM_HERTZ], above=LOUD)
+    expect_alerts(tab, [])
 
 
 if __name__ == "__main__":

@@ -28,17 +28,23 @@ def wait_for(what, look, is_right=bool):
 
 
 class QuietHandler(http.server.SimpleHTTPRequestHandler):
+    def handle(self):
+        if not self.server.is_down:
+            super().handle()
+
     def log_message(self, *_):
         pass
 
 
 @contextlib.contextmanager
 def serving(folder):
+    """The server drops each connection while `is_down`."""
     handler = functools.partial(QuietHandler, directory=folder)
     with http.server.ThreadingHTTPServer(("127.0.0.1", 0), handler) as server:
+        server.is_down = False
         threading.Thread(target=server.serve_forever, daemon=True).start()
         try:
-            yield server.server_port
+            yield server
         finally:
             server.shutdown()
 
@@ -64,8 +70,9 @@ def command_line(profile):
 @contextlib.contextmanager
 def browsing(site):
     """Gives a browser that has never been used."""
-    with serving(site) as port, tempfile.TemporaryDirectory(ignore_cleanup_errors=True) as profile:
-        browser = Browser(profile, port)
+    folder = tempfile.TemporaryDirectory(ignore_cleanup_errors=True)
+    with serving(site) as server, folder as profile:
+        browser = Browser(profile, server)
         try:
             yield browser
         finally:
@@ -82,8 +89,8 @@ def run_tests(names):
 
 
 class Browser:
-    def __init__(self, profile, port):
-        self.profile, self.port, self.last_id = profile, port, 0
+    def __init__(self, profile, server):
+        self.profile, self.server, self.port, self.last_id = profile, server, server.server_port, 0
         self.start()
 
     def start(self, *options):
