@@ -15,6 +15,9 @@ LOUD, AUDIBLE, SILENT = -50, -80, -100
 # The church bell's hum, and a pitch that's well clear of all its tones.
 HUM_HERTZ, STRAY_HERTZ = 224.2, 330.0
 
+# The temple bell's hum.
+TEMPLE_HERTZ = 178.0
+
 
 def listed_pitches(tab):
     pitches = [float(text.removesuffix(" Hz")) for text in tab.texts(".tone .hertz")]
@@ -139,6 +142,30 @@ def test_a_sound_that_could_not_be_loaded_says_so_and_is_heard_at_the_next_blow(
     tab.click("Ring the A3 bell")
     hear(tab, [HUM_HERTZ], above=LOUD)
     expect_alerts(tab, [])
+
+
+def test_however_a_blow_is_struck_it_is_heard_or_the_page_says_why_not(browser):
+    tab = browser.open_tab()
+    for button in ["Church bell", "Hang it up", "Temple bell", "Hang it up"]:
+        tab.click(button)
+    keys = {"A3": "1", "F3": "2"}
+    for failures, ring in enumerate([
+        lambda tab, note: tab.press(keys[note]),
+        lambda tab, note: tab.click(f"Ring the {note} bell"),
+        lambda tab, note: tab.tap(f"Ring the {note} bell"),
+    ], start=1):
+        tab = browser.open_tab(MICROPHONE)
+        browser.server.is_down = True
+        for _ in range(failures):
+            ring(tab, "F3")
+            time.sleep(0.5)
+            expect_alerts(tab, [NOT_LOADED])
+
+        # The very next blow is heard, and those that were missed aren't played late.
+        browser.server.is_down = False
+        ring(tab, "A3")
+        hear(tab, [HUM_HERTZ], above=LOUD, without=[TEMPLE_HERTZ])
+        expect_alerts(tab, [])
 
 
 if __name__ == "__main__":

@@ -32,6 +32,10 @@ class QuietHandler(http.server.SimpleHTTPRequestHandler):
         if not self.server.is_down:
             super().handle()
 
+    def end_headers(self):
+        self.send_header("Cache-Control", "no-store")
+        super().end_headers()
+
     def log_message(self, *_):
         pass
 
