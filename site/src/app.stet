@@ -3,7 +3,7 @@ import widgets/tooltips { Tooltips }
 import ./bench
 import ./keys
 import ./saved_row
-import ./sound/speaker { BrowserSpeaker, Speaker }
+import ./sound/speaker { BrowserSpeaker, Speaker, Trouble }
 import ./views/bell_row { BellRow }
 import ./views/casting { Casting }
 import ./views/masthead { Masthead }
@@ -43,12 +43,13 @@ view Page() {
   </div>
 }
 
+table explain(trouble: Trouble) -> Str {
+  :unsupported => "This browser won't play the bells. Their sound needs Web Audio, over https."
+  :not_loaded  => "The sound couldn't be loaded. Check your connection, and strike a bell to try again."
+}
+
 view Troubles() {
-  if speaker.is_unavailable {
-    <p class="refusal" role="alert">
-      "This browser won't play the bells. Their sound needs Web Audio, over https."
-    </p>
-  }
+  if speaker.trouble is some(trouble) { <p class="refusal" role="alert">{explain(trouble)}</p> }
   if saved_row.is_unreadable {
     <p class="refusal" role="alert">"Your saved row of bells couldn't be read."</p>
   }

@@ -17,7 +17,10 @@ pub BrowserSpeaker is Speaker {
   fn play(self, next: Sound) { enqueue(next) }
 }
 
-pub var is_unavailable = false
+pub type Trouble = unsupported | not_loaded
+
+// Why there's no sound. It stays until the synthesizer is running.
+pub var trouble: Trouble? = none
 
 var context: AudioContext? = none
 var waiting: List<Sound> = []
@@ -26,8 +29,8 @@ var waiting: List<Sound> = []
 pub action wake() {
   overlap if running
 
-  if not window.supports("AudioContext") {
-    @is_unavailable = true
+  if not can_play() {
+    @trouble = :unsupported
     return
   }
 
@@ -37,21 +40,35 @@ pub action wake() {
   }
 }
 
+// The synthesizer needs an audio thread, which a page doesn't get over plain http.
+fn can_play() -> Bool {
+  window.supports("AudioContext")
+    and window.supports("AudioWorkletNode")
+    and window.is_secure_context
+}
+
 action enqueue(next: Sound) {
   wake()
-  if not @is_unavailable { @waiting.push(next) }
+  if @trouble != :unsupported { @waiting.push(next) }
 }
 
 task synthesize {
-  run while @context is not none
+  loop {
+    await until @context is not none
+    audio = @context else continue
+    await play_through(audio)
 
-  audio = @context else return
-  rate = audio.sample_rate
-  var (node, kept) = await sound.keep(audio, () => Synth(rate), Synth.fill) else {
-    @is_unavailable = true
-    return
+    // A context remembers a failed download, so the next sound starts again with a new one.
+    (@trouble, @context, @waiting) = (:not_loaded, none, [])
+    await audio.close() catch _ {}
   }
+}
 
+// Only returns if the synthesizer's script couldn't be loaded.
+fn play_through(audio: AudioContext) {
+  rate = audio.sample_rate
+  var (node, kept) = await sound.keep(audio, () => Synth(rate), Synth.fill) else return
+  @trouble = none
   connect_through_room(audio, node)
   loop {
     await until not @waiting.is_empty()
