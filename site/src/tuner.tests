@@ -142,3 +142,26 @@ test "the notice that there's no way doesn't move the bell" {
   wait(100ms)
   expect tab.count(role(:alert)) == 1 and tab.bounding_box(css("#bell")) == before
 }
+
+fn scrapes() -> Size {
+  Speaker.play.calls.count(call => call.args.sound == :noise(:scrape))
+}
+
+test "the scraping is over in five seconds in a hidden tab, which then has the true bell" {
+  set_time_limit(120s)
+  tab = cast_at_once("Temple bell")
+  tab.set_reduced_motion(false)
+  tab.click(tune)
+  shown_for = each(0s, 1s)
+  wait(shown_for)
+  tab.hide()
+  wait(5s - shown_for)
+  so_far = scrapes()
+  wait(1m)
+  expect so_far > 0 and scrapes() == so_far
+
+  tab.show()
+  expect is_marked_true(tab)
+  tab.click("Undo")
+  expect hum(tab) == "178.0 Hz"
+}
