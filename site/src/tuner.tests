@@ -1,5 +1,6 @@
 // "Tune it for me", on the page.
 import json
+import random
 import test_tabs { BrowserTab, css, role, wait }
 import ./rules/bell { Bell }
 import ./rules/patterns { Pattern }
@@ -164,4 +165,18 @@ test "the scraping is over in five seconds in a hidden tab, which then has the t
   expect is_marked_true(tab)
   tab.click("Undo")
   expect hum(tab) == "178.0 Hz"
+}
+
+test "however the tab is hidden and shown, the brush is only heard while the bell is changing" {
+  set_time_limit(120s)
+  var dice = random.new(each(0..4))
+  tab = start_on_lily()
+  for half_seconds in 0..14 {
+    (before, was_done) = (scrapes(), is_marked_true(tab))
+    if dice.below(3) == 0 { tab.show() } else { tab.hide() }
+    wait(500ms)
+    if was_done or half_seconds >= 9 { expect scrapes() == before and is_marked_true(tab) }
+  }
+
+  expect scrapes() > 0 and heard().last() == pitches_of(tuned(:lily))
 }

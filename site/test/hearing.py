@@ -18,6 +18,9 @@ HUM_HERTZ, STRAY_HERTZ = 224.2, 330.0
 # The temple bell's hum.
 TEMPLE_HERTZ = 178.0
 
+# Only the brush and the mallet's knock reach this high.
+HISS_HERTZ = list(range(6000, 9000, 250))
+
 
 def listed_pitches(tab):
     pitches = [float(text.removesuffix(" Hz")) for text in tab.texts(".tone .hertz")]
@@ -166,6 +169,44 @@ def test_however_a_blow_is_struck_it_is_heard_or_the_page_says_why_not(browser):
         ring(tab, "A3")
         hear(tab, [HUM_HERTZ], above=LOUD, without=[TEMPLE_HERTZ])
         expect_alerts(tab, [])
+
+
+def hiss(tab):
+    return max(tab.evaluate(f"microphone.decibelsAt({HISS_HERTZ})"))
+
+
+def test_the_brush_is_not_heard_late_when_the_sound_is_slow_to_load(browser):
+    cast_church_bell(browser)
+    tab = browser.open_tab(MICROPHONE)
+    browser.server.is_flowing.clear()
+    tab.click("Hum")
+    tab.mouse("mousePressed", "#bell", 155, 332, 1)
+    time.sleep(1)
+    tab.mouse("mouseReleased", "#bell", 155, 332, 0)
+    hum = listed_pitches(tab)["Hum"]
+    assert hum != HUM_HERTZ
+
+    browser.server.is_flowing.set()
+    hear(tab, [hum], above=LOUD)
+    assert hiss(tab) < SILENT, hiss(tab)
+    tab.mouse("mousePressed", "#bell", 155, 332, 1)
+    wait_for("the brush", lambda: hiss(tab), lambda it: it > SILENT)
+
+
+def test_the_tuners_brush_falls_silent_in_a_hidden_tab(browser):
+    browser.open_tab().click("Temple bell")
+    tab = browser.open_tab(MICROPHONE)
+    tab.call("Emulation.setEmulatedMedia", features=[])
+    tab.click("Tune it for me")
+    pressed = time.monotonic()
+    browser.call("Target.createTarget", url="about:blank")
+    wait_for("the tab to hide", lambda: tab.evaluate("document.hidden"))
+    wait_for("the brush", lambda: hiss(tab), lambda it: it > SILENT)
+
+    # The echo and the microphone both trail the sound.
+    time.sleep(max(0, pressed + 6.5 - time.monotonic()))
+    assert hiss(tab) < SILENT, hiss(tab)
+    assert tab.evaluate("document.hidden") and tab.texts("#verdict") == ["This bell is true"]
 
 
 if __name__ == "__main__":

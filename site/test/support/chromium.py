@@ -29,7 +29,7 @@ def wait_for(what, look, is_right=bool):
 
 class QuietHandler(http.server.SimpleHTTPRequestHandler):
     def handle(self):
-        if not self.server.is_down:
+        if self.server.is_flowing.wait(PATIENCE_SECONDS) and not self.server.is_down:
             super().handle()
 
     def end_headers(self):
@@ -42,10 +42,11 @@ class QuietHandler(http.server.SimpleHTTPRequestHandler):
 
 @contextlib.contextmanager
 def serving(folder):
-    """The server drops each connection while `is_down`."""
+    """The server drops each connection while `is_down`, and holds it until `is_flowing` is set."""
     handler = functools.partial(QuietHandler, directory=folder)
     with http.server.ThreadingHTTPServer(("127.0.0.1", 0), handler) as server:
-        server.is_down = False
+        server.is_down, server.is_flowing = False, threading.Event()
+        server.is_flowing.set()
         threading.Thread(target=server.serve_forever, daemon=True).start()
         try:
             yield server
