@@ -24,6 +24,7 @@ pub var trouble: Trouble? = none
 
 var context: AudioContext? = none
 var waiting: List<Sound> = []
+var is_loaded = false
 
 // A browser only starts its sound in answer to a click or a key.
 pub action wake() {
@@ -49,6 +50,9 @@ fn can_play() -> Bool {
 
 action enqueue(next: Sound) {
   wake()
+
+  // A blow can wait for the synthesizer, but by then the brush may have stopped.
+  if next == :noise(:scrape) and not @is_loaded { return }
   if @trouble != :unsupported { @waiting.push(next) }
 }
 
@@ -68,7 +72,7 @@ task synthesize {
 fn play_through(audio: AudioContext) {
   rate = audio.sample_rate
   var (node, kept) = await sound.keep(audio, () => Synth(rate), Synth.fill) else return
-  @trouble = none
+  (@trouble, @is_loaded) = (none, true)
   connect_through_room(audio, node)
   loop {
     await until not @waiting.is_empty()

@@ -15,9 +15,12 @@ pub view BrushAtWork(wall: Section, replay: Replay) {
     bench.finish_replay()
   }
 
+  // A hidden tab gets no frames, so the clock ends the show too.
   task scrape {
+    started = Clock.monotonic()
     loop {
       await sleep(90ms)
+      if Clock.monotonic() - started >= replay.length { return bench.finish_replay() }
       Speaker.play(:noise(:scrape))
     }
   }
