@@ -28,9 +28,9 @@ def wait_for(what, look, is_right=bool):
 
 
 class QuietHandler(http.server.SimpleHTTPRequestHandler):
-    def handle(self):
+    def do_GET(self):
         if self.server.is_flowing.wait(PATIENCE_SECONDS) and not self.server.is_down:
-            super().handle()
+            super().do_GET()
 
     def end_headers(self):
         self.send_header("Cache-Control", "no-store")
