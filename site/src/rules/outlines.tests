@@ -140,15 +140,36 @@ fn scribble_on_one_side(seed: Int) -> List<Point> {
   traced(if dice.below(2) == 0 { corners } else { mirrored(corners) })
 }
 
-// The figure was taken before whole outlines or mouths had rules of their own.
-test "a stroke on one side, with no line across its mouth, casts the bell that it always has" {
-  var checksum = 0
+// Its lip rolls in and up, so it's level for a moment at the bottom.
+fn side_with_rolled_lip(seed: Int) -> List<Point> {
+  var dice = random.new(seed)
+  side = [point(0, 120)].list() + any_wall(edit dice)
+  radius = side[3].x * (0.05 + 0.25 * dice.float())
+  center = side[3] - point(radius, 0)
+  steps = 8 + dice.below(20)
+  roll = List.filled_by(steps, step => {
+    angle = 2.5 * F64(step + 1) / F64(steps)
+    center + point(angle.cos(), angle.sin()) * radius
+  })
+
+  // The sheet's edge would flatten the lowest into a real line.
+  traced(side + roll).map(place => point(place.x.round(), place.y.round() - 40.0))
+}
+
+fn checksum(stroke_of: fn(Int) -> List<Point>) -> Int {
+  var sum = 0
   for seed in 0..500 {
-    made = founding.cast(scribble_on_one_side(seed)) catch _ { continue }
+    made = founding.cast(stroke_of(seed)) catch _ { continue }
     for ring in made.bell.rings {
-      checksum = (31 * checksum + ring.radius + 7 * ring.depth + ring.wall) % 1_000_000_007
+      sum = (31 * sum + ring.radius + 7 * ring.depth + ring.wall) % 1_000_000_007
     }
   }
 
-  expect checksum == 794_227_416
+  sum
+}
+
+// The figures were taken before whole outlines or mouths had rules of their own.
+test "a stroke on one side, with no line across its mouth, casts the bell that it always has" {
+  expect checksum(scribble_on_one_side) == 794_227_416
+  expect checksum(side_with_rolled_lip) == 608_080_287
 }
