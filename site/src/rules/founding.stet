@@ -19,6 +19,9 @@ const smoothing_passes = 12
 // The steepest line across the mouth. It's one in twenty, with room for the shake of a hand.
 const mouth_slope = 1.0 / 16.0
 
+// How much of the way to the axis such a line has to go. A rolled lip is level for less than this.
+const least_mouth_share = 0.4
+
 pub type Flaw = too_short | too_narrow
 
 // `crown_y` is where the bell's top is on the sheet, so that it can appear just where it was drawn.
@@ -125,15 +128,17 @@ fn down_to_lip(stroke: [Point]) -> List<Point> {
 // How far down and out a point is. Depth counts for more, so that a wall which curls in is kept.
 fn jut(place: Point) -> F64 { place.x + 4.0 * place.y }
 
-// Whether the line starts with a stretch that runs inward, is nearly level, and takes in its lowest
-// point. It's judged as a whole, since a mouse draws a gentle slope as steep little steps.
+// Whether the line starts with a stretch that runs well inward, is nearly level, and takes in its
+// lowest point. It's judged as a whole, since a mouse draws a gentle slope as steep little steps.
 fn crosses_mouth(line: [Point], lowest: Size) -> Bool {
   require lowest < line.size
 
   var top = line[0].y
   for i, place in line {
     top = min(top, place.y)
-    if i >= lowest and line[lowest].y - top <= mouth_slope * (line[0].x - place.x) { return true }
+    inward = line[0].x - place.x
+    if i < lowest or inward < least_mouth_share * line[0].x { continue }
+    if line[lowest].y - top <= mouth_slope * inward { return true }
   }
 
   false

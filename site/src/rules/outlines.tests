@@ -119,7 +119,9 @@ test "any line across the mouth that's within one in twenty of level changes not
   var dice = random.new(seed)
   side = [point(0, 120)].list() + any_wall(edit dice)
   lip = side[3]
-  length = between(edit dice, 40, 2 * lip.x.to_int_clamped(0, 340))
+
+  // In whole pixels, a line that's under 40 long may be much steeper than it was meant to be.
+  length = max(40.0, lip.x * (0.42 + 1.58 * dice.float()))
   slope = [-1.0, 0.0, 0.1, dice.float(), 1.0][dice.below(5)] / 20.0
   closed = side + [lip + point(-length, slope * length)]
   for corners in [closed, mirrored(closed)] {
