@@ -1,5 +1,7 @@
 # Reviews
 
+Bugs 1, 2, 5, 6 and 7 have since been fixed, as has the line across the mouth. The rest still stand.
+
 ## 2027-01-08, at e48c5b0
 
 I read all of the code, and worked the built site in Chromium. I tried odd strokes, a stroke of
