@@ -115,6 +115,18 @@ fn rung_since(skipped: Size) -> List<Int> {
   })
 }
 
+test "a piece is offered once there are enough bells for it" {
+  set_time_limit(120s)
+  tab = arrive()
+  tab.set_reduced_motion(true)
+  offered = List.filled_by(5, _ => {
+    hang(tab, "Bowl")
+    ["Ring changes", "Ode to Joy"].map(piece => tab.is_visible(piece))
+  })
+
+  expect offered == [[false, false], [true, false], [true, false], [true, false], [true, true]]
+}
+
 test "one piece takes over from another, and stops when it's pressed again" {
   tab = arrive()
   hang_scale(tab)

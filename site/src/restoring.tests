@@ -5,7 +5,7 @@ import ./rules/bell { Cut, lip }
 import ./rules/patterns { Pattern }
 import ./rules/samples { extreme_rings, odd_bell, tube }
 import ./sound/speaker { Speaker }
-import ./visitor { Ear, heard, listed, notes, pitches_of, ring_by_key }
+import ./visitor { Ear, cast_at_once, heard, listed, notes, pitches_of, ring_by_key }
 
 with test_tabs, Speaker = Ear {}
 
@@ -151,6 +151,22 @@ test "a damaged row starts empty, spares the bench, and is set aside when a bell
   expect alerts(tab) == ""
   tab.reload()
   expect notes(tab) == "A3" and tab.stored(area, "row.unread") == damaged
+}
+
+test "a second damaged row is set aside beside the first" {
+  set_time_limit(120s)
+  tab = cast_at_once("Church bell")
+  tab.click("Hang it up")
+  for (damaged, pattern) in [("first", "Bowl"), ("second", "Lily")] {
+    tab.store(:unsent, "row", damaged, is_heard: false)
+    tab.reload()
+    expect notes(tab) == "" and alerts(tab) == row_is_unread
+    for button in [pattern, "Hang it up"] { tab.click(button) }
+  }
+
+  expect notes(tab) == "A4" and alerts(tab) == ""
+  expect tab.stored(:unsent, "row.unread") == "first"
+  expect tab.stored(:unsent, "row.unread.2") == "second"
 }
 
 test "a damaged bench gives a clean sheet that works, and spares the row" {

@@ -3,7 +3,10 @@ import ./rules/bell { Bell, Brush, Cut }
 import ./rules/samples
 import ./rules/tones
 import ./sound/speaker { Speaker }
-import ./visitor { Ear, arrive, caption, cast, heard, listed, paint_at, pitches_of, press_bell }
+import ./visitor {
+  Ear, aim_by_keys, arrive, caption, cast, cast_at_once, heard, hum, listed, paint_at, pitches_of,
+  press_bell,
+}
 
 with test_tabs, Speaker = Ear {}
 
@@ -115,6 +118,23 @@ test "Undo takes back one press of the brush, however long it was held" {
   expect listed(tab) == pitches_of(shaved_at_waist(1))
   tab.click("Redo")
   expect listed(tab) == held and tab.is_disabled("Redo")
+}
+
+test "Undo goes back 200 steps, and no further" {
+  set_time_limit(240s)
+  tab = cast_at_once("Church bell")
+  tab.click(css("#tone-hum"))
+  for rings_up in [0, 5, 5, 5, 5] {
+    aim_by_keys(tab, rings_up)
+    for _ in 0..41 { tab.press("enter") }
+  }
+
+  expect hum(tab) == "208.8 Hz"
+  tab.press("escape")
+  for _ in 0..199 { tab.press("ctrl+z") }
+  tab.click("Undo")
+  expect tab.is_disabled("Undo")
+  expect tab.texts(css("#tone-hum .hertz, #tone-nominal .hertz")) == ["224.3 Hz", "891.6 Hz"]
 }
 
 test "a press of Enter is over once Tab has taken the focus away" {

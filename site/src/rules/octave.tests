@@ -1,4 +1,4 @@
-import ./bell { Cut }
+import ./bell { Cut, lip }
 import ./patterns { Pattern }
 import ./pitch
 import ./samples { cast, drawn, tube }
@@ -18,6 +18,12 @@ test "every tone of each copy is within a tenth of a cent of its step" {
       expect pitch.cents_between(from, to).is_near(100.0 * F64(step), 0.1)
     }
   }
+}
+
+test "a copy's lengths are rounded up" {
+  expect cast(:church).rings[lip] == Ring { radius: 438_000, depth: 706_000, wall: 45_098 }
+  b3 = of(cast(:church))?.get(1) else panic("it can be scaled")
+  expect b3.rings[lip] == Ring { radius: 390_214, depth: 628_975, wall: 40_178 }
 }
 
 test "a wall of one micron survives being halved" { expect of(tube(wall: 1))?.size == 8 }

@@ -1,6 +1,6 @@
 // What's cast from a stroke that has two sides, or a line across its mouth.
 import random
-import ./bell { Bell, ring_count }
+import ./bell { Bell, centimeters, ring_count }
 import ./curve { Point, point }
 import ./founding { Cast, microns_per_unit }
 import ./samples
@@ -63,6 +63,31 @@ test "a wall that curls in, an undercut waist and a brim are all part of the bel
   expect_near(undercut, 576.0, 278.5)
   expect_near(cast_through([(0, 120), (90, 130), (120, 440), (260, 450)]), 802.0, 245.3)
   expect_near(samples.cast(:church), 609.0, 224.2)
+}
+
+test "an outline casts its taller side, or the wider of two that are as tall" {
+  (left_lip, width, weight, hertz) =
+    each((450, "80 cm", 550.0, 193.6), (470, "60 cm", 328.0, 230.0))
+  bell = cast_through(
+    [(-150, left_lip), (-100, 150), (0, 120), (120, 150), (200, 450)],
+    is_backward: each(false, true),
+  )
+  expect centimeters(2 * bell.widest_radius()) == width
+  expect_near(bell, weight, hertz)
+}
+
+test "a line in from the lip is left out, unless it's steep like a floor or short like a lip" {
+  side: List<(Int, Int)> = [(0, 120), (90, 130), (120, 250), (200, 450)]
+  expect_near(cast_through(side), 499.0, 213.5)
+  for end in [(0, 462), (100, 452)] { expect cast_through(side + [end]) == cast_through(side) }
+  expect_near(cast_through(side + [(0, 470)]), 612.0, 263.3)
+  expect_near(cast_through(side + [(140, 452)]), 563.0, 203.0)
+}
+
+test "a wall that strays far over the center line loses its shorter part" {
+  lower = cast_through([(0, 120), (100, 150), (-40, 230), (120, 320), (200, 480)])
+  expect centimeters(lower.height()) == "47 cm"
+  expect_near(lower, 363.0, 229.3)
 }
 
 fn between(edit dice: random.Rng, low: Int, high: Int) -> F64 {

@@ -1,4 +1,4 @@
-import ./bell { Cut }
+import ./bell { Cut, lip }
 import ./patterns { Pattern }
 import ./samples { after_passes, cast, drawn, extreme_rings, odd_bell, tube, worn }
 import ./truing
@@ -48,6 +48,11 @@ fn expect_recast_or_rightly_refused(bell: Bell, note: Note) {
 
 test "the notes are C2 to C7" {
   expect [lowest_note, a3, highest_note].map(note => pitch.note_name(note)) == ["C2", "A3", "C7"]
+}
+
+test "lengths are rounded to the nearest micron" {
+  a4 = at(cast(:church), a3 + 12)
+  expect a4.rings[lip] == Ring { radius: 223_199, depth: 359_768, wall: 22_981 }
 }
 
 test "a drawn and shaved bell is only refused if it would be too large or thin" (
