@@ -2,21 +2,9 @@
 import random
 import test_tabs { BrowserTab, css, wait }
 import ./sound/speaker { Speaker }
-import ./visitor { Ear, arrive, notes }
+import ./visitor { Ear, RowChange, change_row, hang, new_tab, notes }
 
 with test_tabs, Speaker = Ear {}
-
-// It asks for less motion, so that a bell is cast at once.
-fn new_tab() -> BrowserTab {
-  tab = arrive()
-  tab.set_reduced_motion(true)
-  tab
-}
-
-fn hang(tab: BrowserTab, pattern: Str) {
-  if tab.is_visible("Draw another") { tab.click("Draw another") }
-  for button in [pattern, "Hang it up"] { tab.click(button) }
-}
 
 fn says_unsaved(tab: BrowserTab) -> Bool { tab.has_text(css("body"), "couldn't be saved") }
 
@@ -61,30 +49,28 @@ test "a second change that can't be saved says so, though the first's notice was
   }
 }
 
-type Change = hang | melt | move | melt_and_put_back
-
 // Returns the notes that the row should then have. It hangs a bell if there are too few to change.
-fn change_row(tab: BrowserTab, change: Change, edit dice: random.Rng) -> List<Text> {
+fn change_at_random(tab: BrowserTab, edit dice: random.Rng) -> Text {
   var row = tab.texts(css(".bell-note"))
-  if change == :hang or row.size < 2 {
-    (pattern, note) = [("Church bell", "A3"), ("Bowl", "B♭3"), ("Lily", "A4")][dice.below(3)]
-    if tab.is_visible("Draw another") { tab.click("Draw another") }
-    tab.click(pattern)
+  picked = RowChange.all[dice.below(RowChange.all.size)]
+  change = if row.size < 2 { RowChange.hang } else { picked }
+  match change {
+    :hang => {
+      (pattern, note) = [("Church bell", "A3"), ("Bowl", "B♭3"), ("Lily", "A4")][dice.below(3)]
+      if tab.is_visible("Draw another") { tab.click("Draw another") }
+      tab.click(pattern)
 
-    // The bench has a notice of its own.
-    dismiss_notices(tab)
-    tab.click("Hang it up")
-    row.push(note)
-  } else if change == :move {
-    tab.press_in(css(".hooks li:first-child > button:first-child"), "space")
-    for key in ["right", "space"] { tab.press(key) }
-    row.swap(0, 1)
-  } else {
-    tab.press_in(css(".hooks li:first-child [data-tip='Melt down']"), "enter")
-    if change == :melt { _ = row.remove(0) } else { tab.click("Put it back") }
+      // The bench has a notice of its own.
+      dismiss_notices(tab)
+      row.push(note)
+    }
+    :move => row.swap(0, 1)
+    :melt => _ = row.remove(0)
+    :melt_and_put_back => {}
   }
 
-  row
+  change_row(tab, change)
+  row.join(" ")
 }
 
 test "as storage fills and empties, each change in either tab is saved for both, or says it isn't" {
@@ -96,7 +82,7 @@ test "as storage fills and empties, each change in either tab is saved for both,
     is_full = dice.below(2) == 0
     for tab in tabs { tab.set_storage_full(is_full) }
     tab = tabs[dice.below(2)]
-    changed = change_row(tab, Change.all[dice.below(Change.all.size)], edit dice).join(" ")
+    changed = change_at_random(tab, edit dice)
     expect notes(tab) == changed
     if is_full {
       // A change that only takes back an unsaved one needs no room.

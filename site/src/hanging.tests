@@ -1,13 +1,8 @@
 import test_tabs { BrowserTab, css, wait }
 import ./sound/speaker { Speaker }
-import ./visitor { Ear, arrive, cast, heard, listed, notes, press_bell }
+import ./visitor { Ear, arrive, cast, change_row, hang, heard, listed, new_tab, notes, press_bell }
 
 with test_tabs, Speaker = Ear {}
-
-fn hang(tab: BrowserTab, pattern: Str) {
-  cast(tab, pattern: pattern)
-  tab.click("Hang it up")
-}
 
 test "a hung bell rings as it was tuned, even after a reload, and can be copied back" {
   tab = arrive()
@@ -43,9 +38,7 @@ test "bells can be put in another order" {
   tab = arrive()
   hang(tab, "Church bell")
   hang(tab, "Bowl")
-  tab.press_in(css(".hooks li:first-child > button:first-child"), "space")
-  tab.press("right")
-  tab.press("space")
+  change_row(tab, :move)
   tab.reload()
   expect notes(tab) == "B♭3 A3"
 }
@@ -117,8 +110,7 @@ fn rung_since(skipped: Size) -> List<Int> {
 
 test "a piece is offered once there are enough bells for it" {
   set_time_limit(120s)
-  tab = arrive()
-  tab.set_reduced_motion(true)
+  tab = new_tab()
   offered = List.filled_by(5, _ => {
     hang(tab, "Bowl")
     ["Ring changes", "Ode to Joy"].map(piece => tab.is_visible(piece))

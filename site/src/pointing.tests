@@ -6,29 +6,22 @@ import ./rules/bell { Bell, Cut }
 import ./rules/curve { point }
 import ./rules/patterns { Pattern }
 import ./rules/pitch
-import ./rules/samples
-import ./rules/tones { Partial }
+import ./rules/samples { after_passes }
+import ./rules/tones
 import ./sound/speaker { Speaker }
-import ./visitor { Ear, arrive, caption, cast, listed, paint_at, pitches_of }
+import ./visitor { Ear, best_bar, caption, listed, open_bell, paint_at, pitches_of }
 
 with test_tabs, Speaker = Ear {}
+
+const bowl = samples.cast(:bowl)
 
 // The middle of the band for the bowl's hum.
 const dome_x = 46.0
 const dome_y = 192.0
 const dome_cut = Cut { ring: 11, brush: :coarse }
 
-fn open_bell(pattern: Pattern, partial: Partial) -> BrowserTab {
-  tab = arrive()
-  tab.set_reduced_motion(true)
-  cast(tab, pattern: pattern.label)
-  tab.click(css("#tone-{partial.name}"))
-  tab
-}
-
 fn hold_under_dome() -> BrowserTab {
-  tab = open_bell(:bowl, :hum)
-  tab.click("Coarse")
+  tab = open_bell(:bowl, :hum, brush: :coarse)
   tab.point_at(css("#bell"), dome_x, dome_y)
   tab.pointer_down()
   tab
@@ -39,18 +32,8 @@ fn caption_at(tab: BrowserTab, x: F64, y: F64) -> Text {
   caption(tab)
 }
 
-fn best_bar(tab: BrowserTab, coordinate: Str) -> F64 {
-  tab.attribute(css(".best"), coordinate)?.to_float() else panic("no bar")
-}
-
 fn caption_at_best_bar(tab: BrowserTab) -> Text {
   caption_at(tab, best_bar(tab, "x1"), best_bar(tab, "y1"))
-}
-
-fn bowl_after(passes: Int, cut: Cut) -> Bell {
-  var bowl = samples.cast(:bowl)
-  for _ in 0..passes { bowl = bowl.shaved(cut) else panic("refused") }
-  bowl
 }
 
 fn cut_under_dome(bell: Bell) -> Cut {
@@ -119,8 +102,7 @@ test "a tap on the band shaves its ring on a phone" {
 
 test "a brush that's held on the band shaves that ring until it's refused" {
   set_time_limit(120s)
-  tab = open_bell(:bowl, :nominal)
-  tab.click("Coarse")
+  tab = open_bell(:bowl, :nominal, brush: :coarse)
   tab.point_at(css("#bell"), 25.0, 352.0)
   tab.pointer_down()
   wait(5s)
@@ -128,7 +110,7 @@ test "a brush that's held on the band shaves that ring until it's refused" {
   tab.pointer_up()
   expect caption(tab) == "Refused: that cut would pierce the wall."
   expect tab.texts(css("#tone-hum .hertz, #tone-nominal .hertz")) == ["160.3 Hz", "602.2 Hz"]
-  expect listed(tab) == pitches_of(bowl_after(32, Cut { ring: 29, brush: :coarse }))
+  expect listed(tab) == pitches_of(after_passes(bowl, Cut { ring: 29, brush: :coarse }, 32))
 }
 
 // As the dome thins, other rings' paint slides under the pointer.
@@ -141,7 +123,7 @@ test "a mouse that trembles stays on its ring while the wall thins" {
   }
 
   tab.pointer_up()
-  expect listed(tab) == pitches_of(bowl_after(20, dome_cut))
+  expect listed(tab) == pitches_of(after_passes(bowl, dome_cut, 20))
 }
 
 test "so does a finger, even while another one lands" {
@@ -157,7 +139,7 @@ test "so does a finger, even while another one lands" {
   }
 
   tab.finger_up()
-  expect listed(tab) == pitches_of(bowl_after(22, dome_cut))
+  expect listed(tab) == pitches_of(after_passes(bowl, dome_cut, 22))
 }
 
 test "a held brush follows a slow drag to another ring" {
@@ -175,7 +157,7 @@ test "a brush that's let go moves to the ring that's now under it, and the next 
   tab = hold_under_dome()
   wait(1s)
   tab.pointer_up()
-  worn = bowl_after(9, dome_cut)
+  worn = after_passes(bowl, dome_cut, 9)
   next = cut_under_dome(worn)
   expect next != dome_cut
   expect_shown(tab, worn, next)
@@ -185,7 +167,7 @@ test "a brush that's let go moves to the ring that's now under it, and the next 
 
   // Undo moves the wall too, and the mouse still hasn't moved.
   for _ in 0..2 { tab.press("ctrl+z") }
-  expect_shown(tab, samples.cast(:bowl), dome_cut)
+  expect_shown(tab, bowl, dome_cut)
 }
 
 test "a refused brush stays where it is, and is refused again, until the pointer moves" {
@@ -193,7 +175,7 @@ test "a refused brush stays where it is, and is refused again, until the pointer
   tab = hold_under_dome()
   wait(3s)
   tab.pointer_up()
-  worn = bowl_after(22, dome_cut)
+  worn = after_passes(bowl, dome_cut, 22)
   expect caption(tab) == "Refused: that cut would pierce the wall."
   tab.pointer_down()
   tab.pointer_up()
@@ -214,7 +196,7 @@ test "a resting mouse doesn't move the brush while Enter is held, or once the ar
   tab.press("up")
   tab.press("enter")
   by_lip = Cut { ring: 31, brush: :coarse }
-  worn = bowl_after(9, dome_cut).shaved(by_lip) else panic("refused")
+  worn = after_passes(bowl, dome_cut, 9).shaved(by_lip) else panic("refused")
   expect listed(tab) == pitches_of(worn)
   expect_shown(tab, worn, by_lip)
 }

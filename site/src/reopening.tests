@@ -5,17 +5,9 @@ import ./rules/bell { Bell, Cut, lip }
 import ./rules/patterns { Pattern }
 import ./rules/samples
 import ./sound/speaker { Speaker }
-import ./visitor { Ear, listed, notes, pitches_of }
+import ./visitor { Ear, listed, new_tab, notes, pitches_of }
 
 with test_tabs, Speaker = Ear {}
-
-// It asks for less motion, so that a bell is cast at once.
-fn new_tab() -> BrowserTab {
-  tab = open_blank_tab()
-  tab.set_reduced_motion(true)
-  tab.visit("/")
-  tab
-}
 
 fn has_clean_sheet(tab: BrowserTab) -> Bool { tab.count(css("#sheet")) == 1 }
 

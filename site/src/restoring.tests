@@ -5,7 +5,9 @@ import ./rules/bell { Cut, lip }
 import ./rules/patterns { Pattern }
 import ./rules/samples { extreme_rings, odd_bell, tube }
 import ./sound/speaker { Speaker }
-import ./visitor { Ear, cast_at_once, heard, listed, notes, pitches_of, ring_by_key }
+import ./visitor {
+  Ear, RowChange, cast_at_once, change_row, heard, listed, notes, pitches_of, ring_by_key,
+}
 
 with test_tabs, Speaker = Ear {}
 
@@ -265,27 +267,6 @@ test "a damaged place costs no bell and no other place, and is set aside with a 
   expect tab.stored(:unsent, "row.unread") == damaged
 }
 
-type RowChange = hang | move | melt
-
-// Returns what a row of A3 and A4 should become, with the Bowl on the bench.
-fn change_row(tab: BrowserTab, change: RowChange) -> Text {
-  match change {
-    :hang => {
-      tab.click("Hang it up")
-      "A3 A4 B♭3"
-    }
-    :move => {
-      tab.press_in(css(".hooks li:first-child > button:first-child"), "space")
-      for key in ["right", "space"] { tab.press(key) }
-      "A4 A3"
-    }
-    :melt => {
-      tab.click("Melt down the A3 bell")
-      "A4"
-    }
-  }
-}
-
 test "any change keeps the sound bells and sets the damaged text aside, even if that came unseen" {
   set_time_limit(120s)
   bells = three_bells()
@@ -294,7 +275,9 @@ test "any change keeps the sound bells and sets the damaged text aside, even if 
   tab.store(:unsent, "row", damaged, is_heard: false)
   if each(true, false) { tab.reload() }
 
-  changed = change_row(tab, each(RowChange.all))
+  (change, changed) =
+    each((RowChange.hang, "A3 A4 B♭3"), (RowChange.move, "A4 A3"), (RowChange.melt, "A4"))
+  change_row(tab, change)
   expect notes(tab) == changed and alerts(tab) == ""
   tab.reload()
   expect notes(tab) == changed and tab.stored(:unsent, "row.unread") == damaged
@@ -307,8 +290,8 @@ test "damaged text that can't be set aside isn't saved over" {
   area = each(row_areas)
   tab = arrive_with(row: damaged, bench: saved_bench(bells[1]), area: area)
   tab.set_storage_full(true)
-  changed = change_row(tab, :melt)
-  expect notes(tab) == changed and tab.stored(area, "row") == damaged
+  change_row(tab, :melt)
+  expect notes(tab) == "A4" and tab.stored(area, "row") == damaged
   expect alerts(tab).starts_with(one_is_unread)
 
   tab.set_storage_full(false)

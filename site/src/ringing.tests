@@ -4,7 +4,7 @@ import ./rules/patterns { Pattern }
 import ./rules/samples
 import ./rules/tones { Partial }
 import ./sound/speaker { Speaker }
-import ./visitor { Ear, arrive, cast, draw, heard, paint_at, press_bell }
+import ./visitor { Ear, arrive, cast, draw, heard, new_tab, paint_at, press_bell }
 
 with test_tabs, Speaker = Ear {}
 
@@ -67,8 +67,7 @@ test "at every ring, each figure says how far its tone moves there" {
   set_time_limit(120s)
   pattern = each(Pattern.all)
   chord = tones.of(samples.cast(pattern))
-  tab = arrive()
-  tab.set_reduced_motion(true)
+  tab = new_tab()
   cast(tab, pattern: pattern.label)
   tab.focus(css("#bell"))
   for ring in reverse 0..ring_count {
@@ -163,8 +162,7 @@ fn pick_up_tool(tab: BrowserTab, input: Input, is_brush: Bool) {
 
 test "the button's blow is shown on the mark, whatever tool was left on the bell" {
   set_time_limit(120s)
-  tab = arrive()
-  tab.set_reduced_motion(true)
+  tab = new_tab()
   cast(tab)
   tab.click(css("#tone-prime"))
   for input in Input.all {

@@ -1,57 +1,41 @@
 import test_tabs { BrowserTab, css, wait }
-import ./rules/bell { Bell, Brush, Cut }
-import ./rules/samples
+import ./rules/bell { Cut }
+import ./rules/samples { after_passes }
 import ./rules/tones
 import ./sound/speaker { Speaker }
 import ./visitor {
-  Ear, aim_by_keys, arrive, caption, cast, cast_at_once, heard, hum, listed, paint_at, pitches_of,
+  Ear, aim_by_keys, best_bar, caption, heard, hum, listed, open_bell, paint_at, pitches_of,
   press_bell,
 }
 
 with test_tabs, Speaker = Ear {}
 
+const church = samples.cast(:church)
+
 // Where the church bell's ring 20 is on the stage.
 const waist_x = 155.0
 const waist_y = 332.0
-
-fn shaved_at_waist(passes: Int, brush: Brush = :fine) -> Bell {
-  var shaved = samples.cast(:church)
-  for _ in 0..passes {
-    shaved = shaved.shaved(Cut { ring: 20, brush }) else panic("refused")
-  }
-
-  shaved
-}
-
-fn start_tuning() -> BrowserTab {
-  tab = arrive()
-  cast(tab)
-  tab.click(css("#tone-hum"))
-  tab
-}
-
-fn best_y(tab: BrowserTab) -> F64 {
-  tab.attribute(css(".best"), "y1")?.to_float() else panic("no bar")
-}
+const fine_cut = Cut { ring: 20, brush: :fine }
+const coarse_cut = Cut { ring: 20, brush: :coarse }
 
 test "the highlight is at the shoulder for the prime, and at the lip for the nominal" {
-  tab = start_tuning()
+  tab = open_bell(:church, :hum, is_animated: true)
   tab.click(css("#tone-prime"))
   wait(4s)
-  expect best_y(tab) < 220.0
+  expect best_bar(tab, "y1") < 220.0
   expect tab.count(css(".best.raises")) == 0 and tab.count(css(".bars .raises:last-child")) == 1
   expect paint_at(tab, 50.0, 170.0).b > 100 and paint_at(tab, 50.0, 450.0).b < 50
 
   tab.click(css("#tone-nominal"))
   wait(4s)
-  expect best_y(tab) > 440.0
+  expect best_bar(tab, "y1") > 440.0
   expect paint_at(tab, 50.0, 170.0).b < 50 and paint_at(tab, 50.0, 450.0).b > 100
 }
 
 test "a click makes one pass, which does what the page said it would" {
-  tab = start_tuning()
-  before = tones.millihertz(shaved_at_waist(0), :hum)
-  after = tones.millihertz(shaved_at_waist(1), :hum)
+  tab = open_bell(:church, :hum, is_animated: true)
+  before = tones.millihertz(church, :hum)
+  after = tones.millihertz(after_passes(church, fine_cut, 1), :hum)
   drop = "−{(1200.0 * (F64(before) / F64(after)).log2()).to_fixed(1)}¢"
 
   // The wall is a tenth of the bell's radius, which is 438 mm.
@@ -62,14 +46,13 @@ test "a click makes one pass, which does what the page said it would" {
   press_bell(tab, waist_x, waist_y)
   wait(1s)
   expect caption(tab).starts_with("The wall is 43.6 mm here.")
-  expect listed(tab) == pitches_of(shaved_at_waist(1))
+  expect listed(tab) == pitches_of(after_passes(church, fine_cut, 1))
   expect Speaker.play.calls.last()?.args.sound == :sing(after)
 }
 
 test "a held brush cuts until it would pierce the wall, and is then refused" {
   set_time_limit(120s)
-  tab = start_tuning()
-  tab.click("Coarse")
+  tab = open_bell(:church, :hum, brush: :coarse, is_animated: true)
   tab.point_at(css("#bell"), waist_x, waist_y)
   tab.pointer_down()
   wait(4s)
@@ -77,7 +60,7 @@ test "a held brush cuts until it would pierce the wall, and is then refused" {
 
   // 29 passes of 1.5 mm leave 0.3 mm, which is enough for one fine pass.
   expect caption(tab) == "Refused: that cut would pierce the wall."
-  expect listed(tab) == pitches_of(shaved_at_waist(29, brush: :coarse))
+  expect listed(tab) == pitches_of(after_passes(church, coarse_cut, 29))
   expect tab.count(css(".too-thin")) == 5
 
   tab.click("Fine")
@@ -88,7 +71,7 @@ test "a held brush cuts until it would pierce the wall, and is then refused" {
 }
 
 test "nothing is shaved while the bell is closed, or by a blow that slides across" {
-  tab = start_tuning()
+  tab = open_bell(:church, :hum, is_animated: true)
   tab.point_at(css("#bell"), -waist_x, waist_y)
   tab.pointer_down()
   tab.point_at(css("#bell"), waist_x, waist_y)
@@ -96,34 +79,33 @@ test "nothing is shaved while the bell is closed, or by a blow that slides acros
   tab.pointer_up()
   tab.click(css("#tone-hum"))
   press_bell(tab, waist_x, waist_y)
-  expect listed(tab) == pitches_of(shaved_at_waist(0))
+  expect listed(tab) == pitches_of(church)
 }
 
 test "an interrupted touch stops the brush" {
-  tab = start_tuning()
+  tab = open_bell(:church, :hum, is_animated: true)
   tab.finger_down(css("#bell"), waist_x, waist_y)
   tab.cancel_touch()
   wait(2s)
-  expect listed(tab) == pitches_of(shaved_at_waist(1))
+  expect listed(tab) == pitches_of(after_passes(church, fine_cut, 1))
 }
 
 test "Undo takes back one press of the brush, however long it was held" {
-  tab = start_tuning()
+  tab = open_bell(:church, :hum, is_animated: true)
   press_bell(tab, waist_x, waist_y)
   tab.pointer_down()
   wait(1s)
   tab.pointer_up()
   held = listed(tab)
   tab.click("Undo")
-  expect listed(tab) == pitches_of(shaved_at_waist(1))
+  expect listed(tab) == pitches_of(after_passes(church, fine_cut, 1))
   tab.click("Redo")
   expect listed(tab) == held and tab.is_disabled("Redo")
 }
 
 test "Undo goes back 200 steps, and no further" {
   set_time_limit(240s)
-  tab = cast_at_once("Church bell")
-  tab.click(css("#tone-hum"))
+  tab = open_bell(:church, :hum)
   for rings_up in [0, 5, 5, 5, 5] {
     aim_by_keys(tab, rings_up)
     for _ in 0..41 { tab.press("enter") }
@@ -138,8 +120,7 @@ test "Undo goes back 200 steps, and no further" {
 }
 
 test "a press of Enter is over once Tab has taken the focus away" {
-  tab = start_tuning()
-  tab.click("Coarse")
+  tab = open_bell(:church, :hum, brush: :coarse, is_animated: true)
   tab.point_at(css("#bell"), waist_x, waist_y)
   tab.focus(css("#bell"))
   tab.key_down("enter")
@@ -147,7 +128,7 @@ test "a press of Enter is over once Tab has taken the focus away" {
   tab.key_up("enter")
   tab.press_in(css("#bell"), "enter")
   tab.click("Undo")
-  expect listed(tab) == pitches_of(shaved_at_waist(1, brush: :coarse))
+  expect listed(tab) == pitches_of(after_passes(church, coarse_cut, 1))
 }
 
 type Ending = button_up | dragged_off | finger_up | interrupted | key_up | focus_lost | closed
@@ -178,27 +159,26 @@ fn press_until(tab: BrowserTab, ending: Ending) {
 
 test "each press of the brush is one step to undo, however it ends" {
   set_time_limit(120s)
-  tab = start_tuning()
-  tab.click("Coarse")
+  tab = open_bell(:church, :hum, brush: :coarse, is_animated: true)
   for ending in Ending.all { press_until(tab, ending) }
   press_bell(tab, waist_x, waist_y)
   for passes in reverse 0..=Ending.all.size {
     tab.press("ctrl+z")
-    expect listed(tab) == pitches_of(shaved_at_waist(passes, brush: :coarse))
+    expect listed(tab) == pitches_of(after_passes(church, coarse_cut, passes))
   }
 }
 
 test "a tuned bell isn't lost to Draw another, or to a reload" {
-  tab = start_tuning()
+  tab = open_bell(:church, :hum, is_animated: true)
   press_bell(tab, waist_x, waist_y)
   tab.click("Draw another")
   tab.click("Undo")
   tab.reload()
-  expect listed(tab) == pitches_of(shaved_at_waist(1))
+  expect listed(tab) == pitches_of(after_passes(church, fine_cut, 1))
 }
 
 test "the keys aim, shave, strike, undo and close the bell" {
-  tab = start_tuning()
+  tab = open_bell(:church, :hum, is_animated: true)
   tab.press_in(css("#bell"), "right")
   for _ in 0..12 { tab.press("up") }
   tab.press("enter")
@@ -206,18 +186,18 @@ test "the keys aim, shave, strike, undo and close the bell" {
   tab.press("ctrl+z")
   tab.press("left")
   tab.press("enter")
-  expect heard().last() == pitches_of(shaved_at_waist(1))
+  expect heard().last() == pitches_of(after_passes(church, fine_cut, 1))
   expect tab.count(css(".bars")) == 1
   tab.press("escape")
   expect tab.count(css(".bars")) == 0
 }
 
 test "a brush that's held when the bell closes doesn't start again when it opens" {
-  tab = start_tuning()
+  tab = open_bell(:church, :hum, is_animated: true)
   tab.point_at(css("#bell"), waist_x, waist_y)
   tab.pointer_down()
   tab.press("escape")
   tab.press_in(css("#tone-prime"), "enter")
   wait(2s)
-  expect listed(tab) == pitches_of(shaved_at_waist(1))
+  expect listed(tab) == pitches_of(after_passes(church, fine_cut, 1))
 }

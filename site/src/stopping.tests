@@ -3,8 +3,9 @@ import test_tabs { BrowserTab, css, wait }
 import ./picture/section { Camera, Section }
 import ./rules/bell { Cut }
 import ./rules/samples { after_passes }
+import ./rules/tones { Partial }
 import ./sound/speaker { Speaker }
-import ./visitor { Ear, aim_by_keys, caption, cast_at_once, figures, listed, pitches_of }
+import ./visitor { Ear, aim_by_keys, caption, figures, listed, open_bell, pitches_of }
 
 with test_tabs, Speaker = Ear {}
 
@@ -12,13 +13,6 @@ const by_lip = Cut { ring: 29, brush: :coarse }
 
 fn stop_for(tone: Str) -> Text {
   "Stopped: another pass takes the {tone} past true. Press again to go on."
-}
-
-fn open_with_coarse_brush(pattern: Str, tone: Str) -> BrowserTab {
-  tab = cast_at_once(pattern)
-  tab.click(css("#tone-{tone}"))
-  tab.click("Coarse")
-  tab
 }
 
 fn point_at_temple_ring(tab: BrowserTab, ring: Int) {
@@ -52,7 +46,7 @@ fn expect_nominal(tab: BrowserTab, hertz: Str, figure: Str) {
 test "each brush stops short of taking the temple bell's nominal flat, and a click goes on" {
   set_time_limit(120s)
   hold = each(Hold.all)
-  tab = open_with_coarse_brush("Temple bell", "nominal")
+  tab = open_bell(:temple, :nominal, brush: :coarse)
   point_at_temple_ring(tab, 29)
   hold.start(tab, 28)
   expect caption(tab) == stop_for("nominal")
@@ -79,7 +73,7 @@ test "each brush stops short of taking the temple bell's nominal flat, and a cli
 
 test "a stopped brush stays stopped on another ring, and through Undo, until it's let go" {
   set_time_limit(120s)
-  tab = open_with_coarse_brush("Temple bell", "nominal")
+  tab = open_bell(:temple, :nominal, brush: :coarse)
   point_at_temple_ring(tab, 29)
   Hold.mouse.start(tab, 26)
   point_at_temple_ring(tab, 10)
@@ -97,11 +91,17 @@ test "a stopped brush stays stopped on another ring, and through Undo, until it'
 // That leaves the prime at −0.39¢, so it takes the seventh. Both figures round to 0¢.
 test "a flat tone stops short of sharp, and only the chosen tone stops the brush" {
   set_time_limit(120s)
-  (tone, passes) = each(("prime", 6), ("tierce", 5), ("nominal", 1), ("hum", 9), ("quint", 9))
-  tab = open_with_coarse_brush("Church bell", tone)
+  (tone, passes) = each(
+    (Partial.prime, 6),
+    (Partial.tierce, 5),
+    (Partial.nominal, 1),
+    (Partial.hum, 9),
+    (Partial.quint, 9),
+  )
+  tab = open_bell(:church, tone, brush: :coarse)
   aim_by_keys(tab, 18)
   Hold.enter.start(tab, 9)
   waist = Cut { ring: 14, brush: :coarse }
   expect listed(tab) == pitches_of(after_passes(samples.cast(:church), waist, passes))
-  expect (caption(tab) == stop_for(tone)) == (passes < 9)
+  expect (caption(tab) == stop_for(tone.name)) == (passes < 9)
 }

@@ -1,14 +1,24 @@
 // The things that a visitor does, for the page tests to share.
-import test_tabs { BrowserTab, css, open_tab, wait }
-import ./rules/bell { Bell }
+import test_tabs { BrowserTab, css, open_blank_tab, open_tab, wait }
+import ./rules/bell { Bell, Brush }
+import ./rules/patterns { Pattern }
 import ./rules/striking { Voice }
-import ./rules/tones { full_sway }
+import ./rules/tones { Partial, full_sway }
 import ./sound/speaker { Speaker }
 import ./sound/synth { Sound }
 
 // Few frames make the animations quick to sit through.
 pub fn arrive() -> BrowserTab {
   tab = open_tab("/")
+  tab.set_frame_rate(4)
+  tab
+}
+
+// It asks for less motion, so that nothing has to be sat through.
+pub fn new_tab() -> BrowserTab {
+  tab = open_blank_tab()
+  tab.set_reduced_motion(true)
+  tab.visit("/")
   tab.set_frame_rate(4)
   tab
 }
@@ -109,12 +119,53 @@ pub fn pitches_of(bell: Bell) -> List<Text> {
   tones.of(bell).map(tone => "{tone.hertz().to_fixed(1)} Hz")
 }
 
-// It asks for less motion, so that nothing has to be sat through.
 pub fn cast_at_once(pattern: Str) -> BrowserTab {
-  tab = arrive()
-  tab.set_reduced_motion(true)
+  tab = new_tab()
   tab.click(pattern)
   tab
+}
+
+// Casts a pattern in a new tab, and opens it by choosing a tone.
+pub fn open_bell(
+  pattern: Pattern,
+  partial: Partial,
+  brush: Brush = :fine,
+  is_animated: Bool = false,
+) -> BrowserTab {
+  tab = if is_animated { arrive() } else { new_tab() }
+  cast(tab, pattern: pattern.label)
+  tab.click(css("#tone-{partial.name}"))
+  if brush != :fine { tab.click(brush.label) }
+  tab
+}
+
+// The "x1" or "y1" of the longest bar, which is where its foot is.
+pub fn best_bar(tab: BrowserTab, coordinate: Str) -> F64 {
+  tab.attribute(css(".best"), coordinate)?.to_float() else panic("no bar")
+}
+
+// Casts a pattern, in place of any bell that's on the bench, and hangs it.
+pub fn hang(tab: BrowserTab, pattern: Str) {
+  if tab.is_visible("Draw another") { tab.click("Draw another") }
+  cast(tab, pattern: pattern)
+  tab.click("Hang it up")
+}
+
+pub type RowChange = hang | melt | move | melt_and_put_back
+
+// Hangs the bench's bell, or melts the row's first, or moves that one hook along.
+pub fn change_row(tab: BrowserTab, change: RowChange) {
+  match change {
+    :hang => tab.click("Hang it up")
+    :move => {
+      tab.press_in(css(".hooks li:first-child > button:first-child"), "space")
+      for key in ["right", "space"] { tab.press(key) }
+    }
+    :melt | :melt_and_put_back => {
+      tab.press_in(css(".hooks li:first-child [data-tip='Melt down']"), "enter")
+      if change == :melt_and_put_back { tab.click("Put it back") }
+    }
+  }
 }
 
 // Takes up the brush, and moves it this many rings up from where the keys left it, or the lip.
