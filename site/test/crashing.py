@@ -4,9 +4,7 @@ import json
 import time
 
 from support.chromium import run_tests, wait_for
-
-# A change that's this many seconds old has to outlast a crash.
-GRACE = 2
+from support.crashes import crash_and_reopen
 
 
 def hang(tab, pattern):
@@ -31,13 +29,6 @@ def melt_hang_and_put_back(tab):
     tab.click("Put it back")
 
 
-def crash(browser):
-    time.sleep(GRACE)
-    browser.kill()
-    browser.start()
-    return browser.open_tab()
-
-
 def expect_row(tab, notes):
     wait_for(f"the row {notes}", lambda: " ".join(tab.texts(".bell-note")), lambda it: it == notes)
     assert tab.texts("[role=alert]:not(:empty)") == []
@@ -48,14 +39,14 @@ def test_a_bell_that_was_hung_soon_after_another_is_still_there(browser):
     hang(tab, "Church bell")
     time.sleep(7)
     hang(tab, "Bowl")
-    tab = crash(browser)
+    tab = crash_and_reopen(browser)
     expect_row(tab, "A3 B♭3")
     wait_for("a clean sheet", lambda: tab.texts("#sheet"))
 
 
 def test_the_last_bench_is_there_too(browser):
     browser.open_tab().click("Lily")
-    tab = crash(browser)
+    tab = crash_and_reopen(browser)
     wait_for("the Lily", lambda: tab.texts("aside h2") == ["A bell in A4"])
 
 
@@ -63,7 +54,7 @@ def test_a_reload_right_after_a_change_does_not_leave_it_to_a_crash(browser):
     tab = browser.open_tab()
     hang(tab, "Church bell")
     tab.load()
-    expect_row(crash(browser), "A3")
+    expect_row(crash_and_reopen(browser), "A3")
 
 
 def test_each_kind_of_change_to_the_row_outlasts_a_crash(browser):
@@ -80,7 +71,7 @@ def test_each_kind_of_change_to_the_row_outlasts_a_crash(browser):
     ]:
         change(tab)
         expect_row(tab, notes)
-        tab = crash(browser)
+        tab = crash_and_reopen(browser)
         expect_row(tab, notes)
 
 
@@ -94,7 +85,7 @@ def test_a_crash_does_not_bring_back_the_row_of_an_earlier_version(browser):
     tab = browser.open_tab()
     hang(tab, "Lily")
     tab.click("Melt down the")
-    expect_row(crash(browser), "A4")
+    expect_row(crash_and_reopen(browser), "A4")
 
 
 if __name__ == "__main__":

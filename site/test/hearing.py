@@ -1,41 +1,15 @@
 #!/usr/bin/env -S python3 -B
 """Listens to what the built site sends to the loudspeaker, which no page test can hear."""
-import pathlib
 import time
 
 from support.chromium import INSECURE_HOST, run_tests, wait_for
+from support.crashes import crash_and_reopen
+from support.listening import HUM_HERTZ, LOUD, MICROPHONE, cast_church_bell, hear, listed_pitches
 
-MICROPHONE = (pathlib.Path(__file__).parent / "support/microphone.js").read_text()
 NOTICE = "This browser won't play the bells. Their sound needs Web Audio, over https."
 
-# In the analyser's decibels, where a fresh hum is about -35.
-LOUD, AUDIBLE, SILENT = -50, -80, -100
-
-# The church bell's hum, and a pitch that's well clear of all its tones.
-HUM_HERTZ, STRAY_HERTZ = 224.2, 330.0
-
-
-def listed_pitches(tab):
-    pitches = [float(text.removesuffix(" Hz")) for text in tab.texts(".tone .hertz")]
-    assert len(pitches) == 8, pitches
-    return dict(zip(tab.texts(".tone .name"), pitches))
-
-
-def hear(tab, pitches, above=AUDIBLE, without=()):
-    """Waits for one moment at which all of these pitches sound, and none of the others do."""
-    count = len(pitches)
-    wait_for(
-        f"{pitches} Hz without {without}",
-        lambda: tab.evaluate(f"microphone.decibelsAt({[*pitches, *without]})"),
-        lambda levels: min(levels[:count]) > above and all(it < SILENT for it in levels[count:]),
-    )
-
-
-def cast_church_bell(browser):
-    tab = browser.open_tab(MICROPHONE)
-    tab.click("Church bell")
-    wait_for("the bell", lambda: tab.texts(".tone"))
-    return tab
+# This is well clear of all the church bell's tones.
+STRAY_HERTZ = 330.0
 
 
 def test_the_first_click_rings_each_listed_tone(browser):
@@ -63,10 +37,7 @@ def test_it_is_missing_in_the_row_too_after_the_browser_is_killed(browser):
     pitches = listed_pitches(tab)
     for button in ["Prime", "Strike its still point", "Hang it up"]:
         tab.click(button)
-    time.sleep(2)
-    browser.kill()
-    browser.start()
-    tab = browser.open_tab(MICROPHONE)
+    tab = crash_and_reopen(browser, MICROPHONE)
     wait_for("the row", lambda: tab.texts(".bell-note") == ["A3"])
     tab.press("1")
     hear(tab, [pitches["Hum"], pitches["Tierce"]], without=[pitches["Prime"]])

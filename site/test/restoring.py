@@ -3,24 +3,16 @@
 import time
 
 from support.chromium import run_tests, wait_for
+from support.crashes import crash_and_restore
 
 # By then Chromium has written a new tab's own storage to disk, and it won't again for a minute.
 SETTLED = 12
-
-# A change that's this many seconds old has to outlast a crash.
-GRACE = 2
 
 CHURCH, BOWL, LILY = "224.2 Hz", "238.7 Hz", "435.8 Hz"
 
 
 def hum(tab):
     return "".join(tab.texts("#tone-hum .hertz"))
-
-
-def crash(browser, *fragments):
-    time.sleep(GRACE)
-    browser.kill()
-    return browser.restore(*fragments)
 
 
 def expect_hum(tab, hertz):
@@ -46,7 +38,7 @@ def test_a_restored_tab_has_its_last_change(browser):
     recast(tab, "C4")
     expect_hum(tab, "261.6 Hz")
 
-    (tab,) = crash(browser, "#only")
+    (tab,) = crash_and_restore(browser, "#only")
     expect_hum(tab, "261.6 Hz")
     tab.reload()
     expect_hum(tab, "261.6 Hz")
@@ -54,7 +46,7 @@ def test_a_restored_tab_has_its_last_change(browser):
 
     # The browser hasn't had time to write the restored tab's storage again.
     recast(tab, "A3")
-    (tab,) = crash(browser, "#only")
+    (tab,) = crash_and_restore(browser, "#only")
     expect_hum(tab, "220.0 Hz")
 
 
@@ -76,7 +68,7 @@ def test_other_restored_tabs_keep_their_own_benches(browser):
     for button in ["Draw another", "Bowl"]:
         second.click(button)
 
-    first, second, twin = crash(browser, "#first", "#second", "#twin")
+    first, second, twin = crash_and_restore(browser, "#first", "#second", "#twin")
     expect_hum(second, BOWL)
     expect_hum(first, CHURCH)
     expect_hum(twin, LILY)

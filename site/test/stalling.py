@@ -2,8 +2,10 @@
 """Listens to the built site while its server stalls or fails, or its tab is hidden."""
 import time
 
-from hearing import HUM_HERTZ, LOUD, MICROPHONE, SILENT, cast_church_bell, hear, listed_pitches
 from support.chromium import run_tests, wait_for
+from support.listening import (
+    HUM_HERTZ, LOUD, MICROPHONE, SILENT, cast_church_bell, hear, listed_pitches,
+)
 
 NOT_LOADED = "The sound couldn't be loaded. Check your connection, and strike a bell to try again."
 
