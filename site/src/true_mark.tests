@@ -1,4 +1,4 @@
-// The goal of a true bell, as the page shows it.
+// How far a bell is from true, and its mark once it is, as the page shows them.
 import test_tabs { css }
 import ./sound/speaker { Speaker }
 import ./visitor { Ear, aim_by_keys, cast_at_once, figures, hum, is_marked_true }

@@ -1,4 +1,4 @@
-// Which bench a tab starts with.
+// Which bench a tab opens with, when it's new, reloaded, duplicated or restored after a crash.
 import random
 import test_tabs { BrowserTab, css, open_blank_tab, wait }
 import ./rules/bell { Bell, Cut, lip }
