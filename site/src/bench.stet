@@ -9,7 +9,7 @@ import ./rules/founding
 import ./rules/recasting { Note }
 import ./rules/striking { Spot, Voice }
 import ./rules/tones { Partial, Tone, full_sway }
-import ./rules/truing { Truing }
+import ./rules/tuner_check { Way }
 import ./saved_row
 import ./sound/speaker { Speaker }
 import ./this_tab
@@ -45,14 +45,14 @@ pub var casting_at: F64? = none
 
 // "Tune it for me" first seeks a way, and leaves the bell alone. Then the bench gets the true bell
 // in one step, and only the page goes through the passes. So no half-tuned bell can be kept.
-pub data Replay { truing: Truing, length: Duration, passes_made: Size = 0 }
+pub data Replay { way: Way, length: Duration, passes_made: Size = 0 }
 pub var is_seeking = false
 pub var replay: Replay? = none
 pub live is_being_tuned = @is_seeking or @replay is not none
 
 // The bell that's seen and heard.
 pub live shown: Bell? = if @replay is some(replay) {
-  replay.truing.partway(replay.passes_made)
+  replay.way.partway(replay.passes_made)
 } else {
   @bell
 }
@@ -149,10 +149,10 @@ pub fn recast(note: Note) {
 
 pub fn set_seeking(is_on: Bool) { @is_seeking = is_on }
 
-pub fn make_true(truing: Truing, replay_length: Duration) {
-  if @bell != truing.before { return }
-  put(copy truing.after)
-  @replay = Replay { truing, length: max(replay_length, 1ms) }
+pub fn make_true(way: Way, replay_length: Duration) {
+  if @bell != way.before { return }
+  put(copy way.after)
+  @replay = Replay { way, length: max(replay_length, 1ms) }
 }
 
 pub fn replay_to(passes_made: Size) {

@@ -1,10 +1,10 @@
 // The tuning brush: where it is, whether it's cutting, and where it would do most.
 import ./bench
 import ./rules/bell { Bell, Brush, Cut, RingIndex }
+import ./rules/brush_advice { Advice }
 import ./rules/pitch
 import ./rules/tones { Tone }
-import ./rules/trueness { Goal }
-import ./rules/tuning { Advice }
+import ./rules/true_bell { Goal }
 
 pub var brush = Brush.fine
 
@@ -23,7 +23,7 @@ data Stop { goal: Goal, bell: Bell, cut: Cut }
 var stop: Stop? = none
 
 pub live advice: Advice? = if bench.bell is some(bell) and bench.chosen is some(partial) {
-  tuning.advise(bell, partial, @brush)
+  brush_advice.advise(bell, partial, @brush)
 } else {
   none
 }
@@ -54,7 +54,7 @@ pub live is_planted =
 
 // How many cents the next pass would move a tone, or none if it would be refused.
 pub fn forecast(tone: Tone) -> F64? {
-  shift = try tuning.shift(try bench.bell, tone.partial, try @next_cut)
+  shift = try brush_advice.shift(try bench.bell, tone.partial, try @next_cut)
   pitch.cents_between(tone.millihertz, tone.millihertz + shift)
 }
 

@@ -2,8 +2,8 @@
 import worker
 import ./bench
 import ./rules/bell { Bell }
-import ./rules/trueness
-import ./rules/truing
+import ./rules/true_bell
+import ./rules/tuner_check
 
 // Showing the passes takes less than usual if the search has used up the time.
 const usual_replay = 2.5s
@@ -21,7 +21,7 @@ pub live setback: Setback? = if @last_setback is some((bell, why)) and bench.bel
 }
 
 pub fn start() {
-  if trueness.is_true(bench.bell else return) { return }
+  if true_bell.is_true(bench.bell else return) { return }
   @last_setback = none
   bench.set_seeking(true)
 }
@@ -31,7 +31,7 @@ task seek {
 
   bell = copy (bench.bell else return)
   started = Clock.monotonic()
-  answer = await worker.run(() => truing.find(bell))
+  answer = await worker.run(() => tuner_check.find_way(bell))
   bench.set_seeking(false)
   match answer {
     some(some(found)) =>

@@ -16,7 +16,7 @@ with test_tabs, Speaker = Ear {}
 const tune = "Tune it for me"
 
 fn tuned(pattern: Pattern) -> Bell {
-  truing.find(samples.cast(pattern))?.after else panic("no way was found")
+  tuner_check.find_way(samples.cast(pattern))?.after else panic("no way was found")
 }
 
 fn is_within_three_cents(tab: BrowserTab) -> Bool {

@@ -3,7 +3,7 @@
 import ./bell { Bell, Depth, Radius, Ring, Wall }
 import ./pitch
 import ./tones { Partial }
-import ./trueness
+import ./true_bell
 
 // C2 and C7, in semitones above C0.
 pub const lowest_note = 24
@@ -23,7 +23,7 @@ pub fn at(bell: Bell, note: Note) -> Bell fails Refusal uses nothing {
   claim if succeeds { cents_above(result, note).abs() <= 1.0 }
   claim if succeeds {
     result == bell or every partial: Partial {
-      (trueness.interval(result, partial) - trueness.interval(bell, partial)).abs() <= 1.0
+      (true_bell.interval(result, partial) - true_bell.interval(bell, partial)).abs() <= 1.0
     }
   }
 
@@ -51,7 +51,8 @@ fn growth(bell: Bell, note: Note) -> F64 { (cents_above(bell, note) / 1200.0).ex
 
 fn keeps_tuning(bell: Bell, recast: Bell) -> Bool {
   Partial.all.all(partial => {
-    (trueness.interval(recast, partial) - trueness.interval(bell, partial)).abs() <= tolerated_cents
+    (true_bell.interval(recast, partial) - true_bell.interval(bell, partial)).abs()
+      <= tolerated_cents
   })
 }
 

@@ -1,7 +1,7 @@
 import ./bell { Cut, lip }
 import ./patterns { Pattern }
 import ./samples { after_passes, cast, drawn, extreme_rings, odd_bell, tube, worn }
-import ./truing
+import ./tuner_check
 
 const a3 = 45
 
@@ -64,11 +64,11 @@ test "a drawn and shaved bell is only refused if it would be too large or thin" 
 
 test "each pattern, tuned if it can be, has every note that it's not too large for" {
   pattern = cast(each(Pattern.all))
-  bell = truing.find(pattern)?.after else pattern
+  bell = tuner_check.find_way(pattern)?.after else pattern
   for note in lowest_note..=highest_note {
     expect_recast_or_rightly_refused(bell, note)
     recast = at(bell, note) catch :too_large(_, _) { continue }
-    expect trueness.is_true(recast) == trueness.is_true(bell)
+    expect true_bell.is_true(recast) == true_bell.is_true(bell)
   }
 }
 

@@ -50,7 +50,7 @@ pub fn after_passes(take bell: Bell, cut: Cut, passes: Int) -> Bell {
 }
 
 // The church bell, tuned by hand. Its tierce is only just true.
-pub fn true_bell() -> Bell {
+pub fn hand_tuned_bell() -> Bell {
   nearly = after_passes(cast(:church), Cut { ring: 14, brush: :coarse }, 6)
   after_passes(nearly, Cut { ring: 31, brush: :coarse }, 1)
 }

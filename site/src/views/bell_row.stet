@@ -8,7 +8,7 @@ import /site/src/rules/pitch
 import /site/src/rules/row { Hung }
 import /site/src/rules/striking
 import /site/src/rules/tones
-import /site/src/rules/trueness
+import /site/src/rules/true_bell
 import ./little_bell { LittleBell, extent }
 
 live largest = belfry.hung.map(entry => extent(entry.bell)).max() else 1
@@ -51,7 +51,7 @@ view PlayButton(piece: Piece) {
 
 view HungBell(entry: Hung) {
   live note = pitch.name_of(entry.bell)
-  live is_true = trueness.is_true(entry.bell)
+  live is_true = true_bell.is_true(entry.bell)
   live spot = striking.hung_spot(tones.of(entry.bell), entry.spot)
   live times_rung = belfry.times_rung.get(entry.id) else 0
 

@@ -3,11 +3,11 @@ import icons { Icon }
 import /site/src/bench
 import /site/src/rules/bell { Bell }
 import /site/src/rules/pitch
-import /site/src/rules/trueness { Goal, tolerated_cents }
+import /site/src/rules/true_bell { Goal, tolerated_cents }
 import /site/src/tuner { Setback }
 
 pub view Goals(bell: Bell) {
-  live is_true = trueness.is_true(bell)
+  live is_true = true_bell.is_true(bell)
 
   // The section takes the focus when its button goes.
   <section aria-labelledby="goals-title" tabindex="-1" class.met={@is_true}>
@@ -40,7 +40,7 @@ pub view Goals(bell: Bell) {
 }
 
 fn explanation(setback: Setback, bell: Bell) -> Text {
-  furthest = trueness.furthest(bell)
+  furthest = true_bell.furthest(bell)
   match setback {
     :no_way => "No way was found to tune this bell, so it's unchanged. Its {furthest.name} is furthest from true, at {pitch.signed(furthest.figure(bell))}."
     :not_loaded => "The tuner couldn't be loaded. Check your connection, and try again."

@@ -1,7 +1,7 @@
 // Shows where shaving would move the chosen tone.
 import /site/src/picture/section { Section }
 import /site/src/rules/bell { ring_count }
-import /site/src/rules/tuning { Advice }
+import /site/src/rules/brush_advice { Advice }
 
 const longest_bar = 48.0
 const bar_gap = 10.0

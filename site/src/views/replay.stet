@@ -7,7 +7,7 @@ import ./marks { BrushHead }
 
 pub view BrushAtWork(wall: Section, replay: Replay) {
   task play {
-    (seconds, passes) = (F64(replay.length.ms()) / 1000.0, replay.truing.passes.size)
+    (seconds, passes) = (F64(replay.length.ms()) / 1000.0, replay.way.passes.size)
     await frames.animate(seconds, elapsed => {
       bench.replay_to((F64(passes) * elapsed / seconds).to_int_clamped(0, passes))
     })
@@ -25,7 +25,7 @@ pub view BrushAtWork(wall: Section, replay: Replay) {
     }
   }
 
-  if replay.truing.passes.get(replay.passes_made) is some(cut) {
+  if replay.way.passes.get(replay.passes_made) is some(cut) {
     <g class="scrubbing"><BrushHead wall={wall} ring={cut.ring}/></g>
   }
 }

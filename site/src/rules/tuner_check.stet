@@ -1,20 +1,16 @@
-// "Tune it for me". The search proposes passes, and they're only taken if they keep its promises.
+// The check behind "Tune it for me". The search's passes are only taken if they keep its promises.
 import ./bell { Bell, Cut, ring_count }
-import ./seeking
-import ./trueness { Goal }
+import ./true_bell { Goal }
+import ./tuner_search
 
 const tolerated_cents = 3.0
 
 // A way to make a bell true.
-pub type Truing {
-  pub readonly before: Bell,
-  pub readonly passes: List<Cut>,
-  pub readonly after: Bell,
-}
+pub type Way { pub readonly before: Bell, pub readonly passes: List<Cut>, pub readonly after: Bell }
   claim is_made_by(@before, @passes, @after)
   claim every i in 0..ring_count { 2 * @after.rings[i].wall >= @before.rings[i].wall }
   claim every goal: Goal { goal.miss(@after).abs() <= 3.0 }
-  claim trueness.is_true(@after)
+  claim true_bell.is_true(@after)
 
 // The passes took just the brush's depth from each wall, and nothing else has changed.
 spec fn is_made_by(before: Bell, passes: [Cut], after: Bell) -> Bool {
@@ -26,18 +22,18 @@ spec fn is_made_by(before: Bell, passes: [Cut], after: Bell) -> Bool {
 }
 
 // The bell as it is after this many of the passes.
-pub fn Truing.partway(self, passes_made: Size) -> Bell {
+pub fn Way.partway(self, passes_made: Size) -> Bell {
   shaved_by(@before, @passes[..passes_made]) else panic("they've been made once already")
 }
 
 // It's none if no way was found, though there may be one.
-pub fn find(bell: Bell) -> Truing? uses nothing {
+pub fn find_way(bell: Bell) -> Way? uses nothing {
   claim if result is some(found) { found.before == bell }
 
-  checked(bell, seeking.passes_for(bell))
+  checked(bell, tuner_search.passes_for(bell))
 }
 
-fn checked(before: Bell, passes: [Cut]) -> Truing? {
+fn checked(before: Bell, passes: [Cut]) -> Way? {
   claim if result is some(found) { found.before == before }
 
   after = try shaved_by(before, passes)
@@ -46,7 +42,7 @@ fn checked(before: Bell, passes: [Cut]) -> Truing? {
   }
 
   if not Goal.all.all(goal => goal.miss(after).abs() <= tolerated_cents) { return none }
-  Truing { before, passes, after }
+  Way { before, passes, after }
 }
 
 // It's none if the brush refuses any of them.

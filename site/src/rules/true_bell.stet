@@ -1,4 +1,4 @@
-// What a well-tuned bell is. It goes by the intervals above the hum, whatever the hum's own pitch.
+// What a true bell is. It goes by the intervals above the hum, whatever the hum's own pitch.
 import ./bell { Bell, Cut }
 import ./pitch
 import ./tones { Partial }

@@ -1,6 +1,6 @@
 import ./bell { Cut, ring_count }
 import ./patterns { Pattern }
-import ./samples { after_passes, cast, true_bell }
+import ./samples { after_passes, cast, hand_tuned_bell }
 
 fn figures(bell: Bell) -> List<F64> { Goal.all.map(goal => goal.figure(bell)) }
 
@@ -14,7 +14,7 @@ test "no pattern is true as it's cast" {
 test "seven passes make the church bell true, and six don't" {
   nearly = after_passes(cast(:church), Cut { ring: 14, brush: :coarse }, 6)
   expect figures(nearly) == [0.0, 0.0, 15.0] and not is_true(nearly)
-  expect figures(true_bell()) == [2.0, -5.0, 1.0] and is_true(true_bell())
+  expect figures(hand_tuned_bell()) == [2.0, -5.0, 1.0] and is_true(hand_tuned_bell())
 }
 
 test "the furthest tone may be sharp or flat" {
@@ -35,7 +35,7 @@ fn sounds_true(bell: Bell) -> Bool {
 test "a bell is true exactly when its pitches are in the right ratios, as it's shaved out of true" {
   cut = Cut { ring: each(0..ring_count), brush: :fine }
   for passes in 0..16 {
-    shaved = after_passes(true_bell(), cut, passes)
+    shaved = after_passes(hand_tuned_bell(), cut, passes)
     expect is_true(shaved) == sounds_true(shaved)
   }
 }

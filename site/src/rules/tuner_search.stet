@@ -1,11 +1,11 @@
-// Looks for passes of the fine brush that make a bell true. It only proposes, and truing.stet
+// The search behind "Tune it for me". It proposes passes of the fine brush, and tuner_check.stet
 // decides. Its effort is counted in rounds and never by the clock, so a bell always gets the same
 // answer.
 import vectors { Vec3, vec3 }
 import ./bell { Bell, Brush, Cut, Ring, RingIndex, ring_count }
 import ./pitch
 import ./tones
-import ./trueness { Goal }
+import ./true_bell { Goal }
 
 const most_rounds = 40
 const moves_per_round = 8
