@@ -26,8 +26,8 @@ pub fn ring(entry: Hung) {
   Speaker.play(:ring(:hung(entry.id), striking.voices(chord, spot)))
 }
 
-pub fn ring_at(place: Int) {
-  if @hung.get(place) is some(entry) { ring(entry) }
+pub fn ring_at(hook: Int) {
+  if @hung.get(hook) is some(entry) { ring(entry) }
 }
 
 // Moves the bench's bell to the row, which leaves the sheet ready for the next.
@@ -60,8 +60,8 @@ fn hang_from_bench(bells: [Bell]) -> Bool {
 action ring_from(first: Int) {
   restart if running
 
-  for place in first..@hung.size {
-    ring_at(place)
+  for hook in first..@hung.size {
+    ring_at(hook)
     await sleep(220ms)
   }
 }
@@ -75,9 +75,9 @@ task perform {
   restart on @playing, @hung.size
 
   piece = @playing else return
-  for note in piece.notes(@hung.size) {
-    ring_at(note.place)
-    await sleep(note.length)
+  for cue in piece.cues(@hung.size) {
+    ring_at(cue.hook)
+    await sleep(cue.length)
   }
 
   @playing = none
@@ -89,14 +89,14 @@ pub fn copy_to_bench(entry: Hung) {
   bench.strike(striking.hung_spot(bench.chord, entry.spot))
 }
 
-pub fn move(id: Int, place: Size) { saved_row.change(it => it.move(id, place)) }
+pub fn move(id: Int, hook: Size) { saved_row.change(it => it.move(id, hook)) }
 
 pub action melt(id: Int) {
   overlap if running
 
-  (melted, place) = saved_row.change(it => it.take_down(id)) else return
+  (melted, hook) = saved_row.change(it => it.take_down(id)) else return
   if not await toasts.show_with_button("The bell is melted down.", "Put it back") { return }
-  if saved_row.change(it => it.put_back(melted, place)) { return }
+  if saved_row.change(it => it.put_back(melted, hook)) { return }
   copy_to_bench(melted)
   toasts.show("The row is full, so it's on the bench.")
 }

@@ -133,7 +133,7 @@ pub fn cast(stroke: [Point]) {
 
 pub fn finish_casting() {
   @casting_at = none
-  strike(striking.sweet_spot(@chord))
+  strike(striking.usual_spot(@chord))
 }
 
 pub fn put(next: Bell?) {
@@ -144,7 +144,7 @@ pub fn put(next: Bell?) {
 
 pub fn recast(note: Note) {
   put(recasting.at(@bell else return, note))
-  strike(striking.sweet_spot(@chord))
+  strike(striking.usual_spot(@chord))
 }
 
 pub fn set_seeking(is_on: Bool) { @is_seeking = is_on }
@@ -160,7 +160,7 @@ pub fn replay_to(passes_made: Size) {
 }
 
 pub fn finish_replay() {
-  if @replay.take() is not none { strike(striking.sweet_spot(@chord)) }
+  if @replay.take() is not none { strike(striking.usual_spot(@chord)) }
 }
 
 // Closes the bell, whether it's being tuned by hand or not.

@@ -105,7 +105,7 @@ test "a row that an earlier version saved opens whole, and its melted bells stay
   expect notes(tab) == "" and alerts(tab) == row_is_unread
 }
 
-test "bells that were saved with no place of their own are struck at the lip, as they were" {
+test "bells that were saved with no spot of their own are struck at the lip, as they were" {
   set_time_limit(120s)
   bells = three_bells()
   tab = arrive_with(row: row_of([bells[0], bells[2]]), area: each(row_areas))
@@ -252,7 +252,7 @@ test "sound bells hang in order between any kinds of damage, which is counted" {
   }
 }
 
-test "a damaged place costs no bell and no other place, and is set aside with a notice" {
+test "a damaged spot costs no bell and no other spot, and is set aside with a notice" {
   set_time_limit(120s)
   church = json.encode(samples.cast(:church)) + `,"spot":`
   spoiled = each(`{"ring":20,"part":0,"whole":0}`, `{"ring":20,"pa`)

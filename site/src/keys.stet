@@ -3,7 +3,7 @@ import widgets/shortcuts { Command, Keys }
 import ./belfry
 import ./bench
 
-pub type Shortcut = undo | redo | close_bell | ring(place: Int)
+pub type Shortcut = undo | redo | close_bell | ring(hook: Int)
 
 // There's one for each hook in the row.
 pub const bell_keys: List<Keys> = [
@@ -16,10 +16,10 @@ pub const bench_commands: List<Command<Shortcut>> = [
   Command { id: Shortcut.close_bell, label: "Stop tuning", keys: "escape" },
 ]
 
-const row_commands = List.filled_by(bell_keys.size, place => Command {
-  id: Shortcut.ring(place),
-  label: "Ring bell {place + 1}",
-  keys: bell_keys[place],
+const row_commands = List.filled_by(bell_keys.size, hook => Command {
+  id: Shortcut.ring(hook),
+  label: "Ring bell {hook + 1}",
+  keys: bell_keys[hook],
 })
 
 var listener = shortcuts.Listener()
@@ -30,6 +30,6 @@ pub fn press(event: KeyEvent) {
     :undo => bench.undo()
     :redo => bench.redo()
     :close_bell => bench.stop_tuning()
-    :ring(place) => if not event.repeat { belfry.ring_at(place) }
+    :ring(hook) => if not event.repeat { belfry.ring_at(hook) }
   }
 }

@@ -67,7 +67,7 @@ test "a dot on each bell shows where it's struck" {
   expect third.is_near(1.0, 0.02)
 }
 
-test "a bell keeps its place when it's moved, melted and put back, and in any tab" {
+test "a bell keeps its spot when it's moved, melted and put back, and in any tab" {
   set_time_limit(120s)
   watching = arrive()
   tab = hang_two()
@@ -93,14 +93,14 @@ test "a copy is struck where the row strikes it, and rings the same when it's hu
   expect ring_by_key(tab, "3") == at_waist
 
   // The bench has the same bell already, but with another blow.
-  for place in [2, 1] {
-    tab.click(css(".hooks li:nth-child({place}) [data-tip='Copy to the bench']"))
+  for nth in [2, 1] {
+    tab.click(css(".hooks li:nth-child({nth}) [data-tip='Copy to the bench']"))
   }
 
   expect last_blow(tab) == at_lip
 }
 
-test "a melted bell that has lost its hook brings its place to the bench" {
+test "a melted bell that has lost its hook brings its spot to the bench" {
   set_time_limit(120s)
   tab = cast_at_once("Church bell")
   strike_by_keys(tab, 12)
@@ -135,7 +135,7 @@ test "a bell that was struck at the prime's still point rings without it, even a
   }
 }
 
-test "all of a scale's bells are struck at the same place" {
+test "all of a scale's bells are struck at the same spot" {
   set_time_limit(120s)
   tab = cast_at_once("Temple bell")
   strike_by_keys(tab, 16)
@@ -203,7 +203,7 @@ test "a true bell has the same name, mark and pitches wherever it's struck" {
   expect ring_by_key(tab, "2") == higher_up and heard().last() == pitches
 }
 
-test "a blow during the show of a tuning keeps its place, on the true bell" {
+test "a blow during the show of a tuning keeps its spot, on the true bell" {
   set_time_limit(120s)
   tab = cast_at_once("Lily")
   tab.set_reduced_motion(false)

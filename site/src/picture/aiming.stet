@@ -1,4 +1,4 @@
-// Finds the place on the bell that's under the pointer.
+// Finds the spot or the ring that's under the pointer.
 import /site/src/rules/bell { RingIndex, lip }
 import /site/src/rules/curve { Point, point }
 import /site/src/rules/striking { Spot }

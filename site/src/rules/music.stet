@@ -1,6 +1,7 @@
-// What the row can play by itself. A note names a bell by its place, whatever that bell's pitch.
+// What the row can play by itself. A piece names a bell by its hook, whatever that bell's pitch.
 
-pub data Note { place: Int, length: Duration }
+// Ring this hook's bell, and wait this long before the next.
+pub data Cue { hook: Int, length: Duration }
 
 pub table Piece | label: Str     | bells_needed: Int {
   changes       | "Ring changes" | 2
@@ -12,11 +13,10 @@ const ode_to_joy = "3-3-4-5-5-4-3-2-1-1-2-3-3--22---3-3-4-5-5-4-3-2-1-1-2-3-2--1
 const half_beat = 260ms
 const blow = 300ms
 
-pub fn Piece.notes(self, bells: Size) -> List<Note> {
+pub fn Piece.cues(self, bells: Size) -> List<Cue> {
   if bells < @bells_needed { return [] }
   match self {
-    :changes =>
-      plain_hunt(bells).flat_map(order => order.map(place => Note { place, length: blow }))
+    :changes => plain_hunt(bells).flat_map(order => order.map(hook => Cue { hook, length: blow }))
     :ode => read_tune(ode_to_joy)
   }
 }
@@ -34,12 +34,12 @@ fn plain_hunt(bells: Size) -> List<List<Int>> {
   orders
 }
 
-fn read_tune(tune: Str) -> List<Note> {
-  var notes = List<Note>()
+fn read_tune(tune: Str) -> List<Cue> {
+  var cues = List<Cue>()
   for mark in tune.bytes {
-    if mark.to_digit(10) is some(bell) { notes.push(Note { place: Int(bell) - 1, length: 0s }) }
-    notes[notes.size - 1].length += half_beat
+    if mark.to_digit(10) is some(bell) { cues.push(Cue { hook: Int(bell) - 1, length: 0s }) }
+    cues[cues.size - 1].length += half_beat
   }
 
-  notes
+  cues
 }

@@ -1,4 +1,4 @@
-// The row that finished bells hang in.
+// The row that finished bells hang in. A hook is a position in it, counted from 0 on the left.
 import json { Json }
 import ./bell { Bell }
 import ./striking { Spot }
@@ -86,12 +86,12 @@ fn Row.renumber(edit self) {
   @next_id = @hung.size
 }
 
-// Returns the entry and the place that it had, or none if it has already gone.
+// Returns the entry and the hook that it had, or none if it has already gone.
 pub fn Row.take_down(edit self, id: Int) -> (Hung, Size)? {
   claim never panics
   claim (result is none) == (every entry in old @hung { entry.id != id })
-  claim if result is some((taken, place)) {
-    taken.id == id and (old @hung).get(place) == taken and @hung == without(old @hung, place)
+  claim if result is some((taken, hook)) {
+    taken.id == id and (old @hung).get(hook) == taken and @hung == without(old @hung, hook)
   } else {
     identical(self, old self)
   }
@@ -100,35 +100,35 @@ pub fn Row.take_down(edit self, id: Int) -> (Hung, Size)? {
   claim every entry in @hung { entry.id != id }
   claim every entry in old @hung { entry.id == id or @hung.has(entry) }
 
-  place = try @hung.find_where(entry => entry.id == id)
-  (@hung.remove(place), place)
+  hook = try @hung.find_where(entry => entry.id == id)
+  (@hung.remove(hook), hook)
 }
 
 // Returns false if the row has filled up meanwhile. If it has grown too short, the bell goes last.
-pub fn Row.put_back(edit self, taken: Hung, place: Size) -> Bool {
-  spec hook = min(place, old @hung.size)
+pub fn Row.put_back(edit self, taken: Hung, hook: Size) -> Bool {
+  spec reached = min(hook, old @hung.size)
   claim never panics
   claim result == (old @hung.size < hooks)
   claim if result {
-    bells_and_spots(@hung).get(hook) == some((taken.bell, taken.spot))
-      and bells_and_spots(without(@hung, hook)) == bells_and_spots(old @hung)
+    bells_and_spots(@hung).get(reached) == some((taken.bell, taken.spot))
+      and bells_and_spots(without(@hung, reached)) == bells_and_spots(old @hung)
   } else {
     identical(self, old self)
   }
 
   if not @hang([taken.bell], taken.spot) { return false }
-  @move(@next_id - 1, place)
+  @move(@next_id - 1, hook)
   true
 }
 
-// A place past the end means the last. The other bells keep their order.
-pub fn Row.move(edit self, id: Int, place: Size) {
-  spec hook = min(place, old @hung.size - 1)
+// A hook past the end means the last. The other bells keep their order.
+pub fn Row.move(edit self, id: Int, hook: Size) {
+  spec reached = min(hook, old @hung.size - 1)
   claim never panics
   claim is_permutation(@hung, old @hung)
   claim every start, entry in old @hung {
     if entry.id == id {
-      @hung[hook] == entry and without(@hung, hook) == without(old @hung, start)
+      @hung[reached] == entry and without(@hung, reached) == without(old @hung, start)
     }
   }
 
@@ -136,15 +136,15 @@ pub fn Row.move(edit self, id: Int, place: Size) {
 
   from = @hung.find_where(entry => entry.id == id) else return
   moved = @hung.remove(from)
-  @hung.insert(min(place, @hung.size), moved)
+  @hung.insert(min(hook, @hung.size), moved)
 }
 
 spec fn bells_and_spots(hung: [Hung]) -> [(Bell, Spot?)] {
   hung.map(entry => (entry.bell, entry.spot))
 }
 
-spec fn without(hung: [Hung], place: Int) -> [Hung] {
-  require 0 <= place < hung.size
+spec fn without(hung: [Hung], hook: Int) -> [Hung] {
+  require 0 <= hook < hung.size
 
-  hung[..place] + hung[place + 1..]
+  hung[..hook] + hung[hook + 1..]
 }

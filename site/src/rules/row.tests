@@ -11,17 +11,17 @@ test "bells that don't all fit aren't hung" {
   expect row.hang(tubes(7), none) and row.free_hooks() == 0
 }
 
-test "a bell can be moved, taken down just once, and put back in its place" {
+test "a bell can be moved, taken down just once, and put back on its hook" {
   var row = Row()
   expect row.hang(tubes(3), none)
   row.move(0, 2)
   expect walls(row) == [2, 3, 1]
-  (taken, place) = row.take_down(2) else panic("it's there")
+  (taken, hook) = row.take_down(2) else panic("it's there")
   expect row.take_down(2) is none and walls(row) == [2, 1]
-  expect row.put_back(taken, place) and walls(row) == [2, 3, 1]
+  expect row.put_back(taken, hook) and walls(row) == [2, 3, 1]
 }
 
-test "a place past the end of the row means the last" {
+test "a hook past the end of the row means the last" {
   var row = Row()
   expect row.hang(tubes(3), none)
   row.move(0, 9)
@@ -41,7 +41,7 @@ test "each bell keeps its own spot when it's moved, put back or given a new id" 
   expect row.hang(tubes(2), low) and row.hang([tube(wall: 3)], none)
   expect row.hang([tube(wall: 4)], high)
   row.move(row.hung[3].id, 1)
-  (taken, place) = row.take_down(row.hung[1].id) else panic("it's there")
-  expect row.put_back(taken, place) and walls(row) == [1, 4, 2, 3]
+  (taken, hook) = row.take_down(row.hung[1].id) else panic("it's there")
+  expect row.put_back(taken, hook) and walls(row) == [1, 4, 2, 3]
   expect row.hung.map(entry => entry.spot) == [some(low), some(high), some(low), none]
 }

@@ -37,14 +37,14 @@ test "whatever replaces a stretch of one bell, the others are read exactly" (
   junk: Text,
 ) {
   row = three_tubes(each(true, false))
-  place = each(0..3)
-  bell = json.encode(row.hung[place].bell)
+  hook = each(0..3)
+  bell = json.encode(row.hung[hook].bell)
   spoiled = spoil(bell, from, length, junk)
   if has_an_edge(spoiled) { return }
 
   // The change may happen to leave a bell.
   expected = List
-    .filled_by(3, i => if i == place {
+    .filled_by(3, i => if i == hook {
       json.try_decode<Bell>(spoiled).map(left => Hung { ..row.hung[i], bell: left })
     } else {
       some(row.hung[i])
@@ -61,13 +61,13 @@ test "whatever replaces a stretch of one spot, no bell and no other spot is lost
   junk: Text,
 ) {
   row = three_tubes(true)
-  place = each(0..3)
-  spot = json.encode(row.hung[place].spot)
+  hook = each(0..3)
+  spot = json.encode(row.hung[hook].spot)
   spoiled = spoil(spot, from, length, junk)
   if has_an_edge(spoiled) { return }
 
   var expected = copy row.hung
-  expected[place].spot = json.try_decode<Spot>(spoiled)
+  expected[hook].spot = json.try_decode<Spot>(spoiled)
   found = read(json.encode(row).replace(spot, spoiled)) else panic("the row itself is sound")
   expect found.row.hung == expected and found.damaged_bells == 0
   expect found.damaged_spots == expected.count(entry => entry.spot is none)

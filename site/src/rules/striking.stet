@@ -1,4 +1,4 @@
-// A blow wakes each tone by as much as that tone moves the place that's hit.
+// A blow wakes each tone by as much as that tone moves the spot that's struck.
 import json { Json }
 import ./bell { Bell, RingIndex, lip, ring_count }
 import ./tones { Partial, Tone, full_sway }
@@ -6,8 +6,8 @@ import ./turning
 
 pub type Share = Int where 0 <= it <= 2 * full_sway
 
-// A place on the wall, which is `part / whole` of the way from one ring to the next. It's an exact
-// fraction so that a still point can be hit exactly, and not just nearly.
+// Where a bell is struck, which is `part / whole` of the way from one ring to the next. It's an
+// exact fraction so that a still point can be hit exactly, and not just nearly.
 pub data Spot { ring: RingIndex, part: Share, whole: Share }
   where ring < lip and part <= whole and whole > 0
 
@@ -114,13 +114,14 @@ pub proof fn a_tone_is_only_silent_at_its_still_points(bell: Bell, partial: Part
 }
 
 // Where to strike for the most sound that still has the lowest tone in it. That's the lip of an
-// ordinary bell, but one with a narrow waist may only hum higher up.
-pub fn sweet_spot(tones: [Tone]) -> Spot {
+// ordinary bell, but one with a narrow waist may only hum higher up. The page's notice calls it
+// the bell's "usual place".
+pub fn usual_spot(tones: [Tone]) -> Spot {
   require 1 <= tones.size <= Partial.all.size
   claim never panics
   claim if any sway in tones[0].sways { sway != 0 } { not is_still(tones[0], result) }
 
-  // It's also loud enough to hear, which isn't so of every place that moves.
+  // It's also loud enough to hear, which isn't so of every spot that moves.
   claim if any sway in tones[0].sways { sway.abs() == full_sway } {
     8 * loudness(tones[0], result) >= full_sway
   }
@@ -139,7 +140,7 @@ pub fn hung_spot(tones: [Tone], last_blow: Spot?) -> Spot {
   claim if last_blow is some(spot) and 8 * loudness(tones[0], spot) >= full_sway {
     result == spot
   } else {
-    result == sweet_spot(tones)
+    result == usual_spot(tones)
   }
 
   // Whatever the last blow was, the bell's note is loud enough to hear.
@@ -148,7 +149,7 @@ pub fn hung_spot(tones: [Tone], last_blow: Spot?) -> Spot {
   }
 
   if last_blow is some(spot) and loudness(tones[0], spot) >= full_sway / 8 { return spot }
-  sweet_spot(tones)
+  usual_spot(tones)
 }
 
 pub proof fn a_hung_bell_is_never_mute(bell: Bell, last_blow: Spot?) {

@@ -50,13 +50,13 @@ test "a blow on the crown wakes nothing" {
   expect voices(tones.of(cast(:church)), Spot.on_ring(0)).is_empty()
 }
 
-test "the sweet spot is a church bell's lip, and wakes the hum of an hourglass too" {
-  expect sweet_spot(tones.of(cast(:church))) == Spot.on_ring(lip)
+test "the usual spot is a church bell's lip, and wakes the hum of an hourglass too" {
+  expect usual_spot(tones.of(cast(:church))) == Spot.on_ring(lip)
   hourglass = tones.of(
     founding.cast([point(330, 100), point(330, 250), point(30, 330), point(150, 500)]).bell
   )
   expect loudness(hourglass[0], Spot.on_ring(lip)) < full_sway / 100
-  expect loudness(hourglass[0], sweet_spot(hourglass)) > full_sway / 2
+  expect loudness(hourglass[0], usual_spot(hourglass)) > full_sway / 2
 }
 
 test "a hung bell is struck at its last blow, if that has an eighth of its lowest tone" {

@@ -69,8 +69,8 @@ view HungBell(entry: Hung) {
       <span class="true-mark"><Icon name={icons.badge_check}/>"true"</span>
     }
     <span class="bell-note">{@note}</span>
-    if belfry.hung.find_where(other => other.id == entry.id) is some(place) {
-      <kbd class="wide-only">{keys.bell_keys[place].upper_ascii()}</kbd>
+    if belfry.hung.find_where(other => other.id == entry.id) is some(hook) {
+      <kbd class="wide-only">{keys.bell_keys[hook].upper_ascii()}</kbd>
     }
   </button>
   <button
