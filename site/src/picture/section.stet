@@ -55,8 +55,6 @@ pub fn Section.beside(self, ring: Int, distance: F64) -> Point {
   @outer[ring] - inward(@outer, ring) * distance
 }
 
-pub fn mirrored(line: [Point]) -> List<Point> { line.map(place => point(-place.x, place.y)) }
-
 pub fn svg_points(line: [Point]) -> Text {
   line.map(place => "{place.x.to_fixed(1)},{place.y.to_fixed(1)}").join(" ")
 }

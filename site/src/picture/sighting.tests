@@ -50,16 +50,14 @@ fn first_crossing(face: [Point], place: Point) -> Sight? {
 
 fn is_under_lip(face: [Point], place: Point) -> Bool {
   rim = face[face.size - 1]
-  is_between(face, section.mirrored(face), place)
-    and place.x.hypot((rim.y - place.y) / tilt) < rim.x
+  is_between(face, curve.mirrored(face), place) and place.x.hypot((rim.y - place.y) / tilt) < rim.x
 }
 
 fn sight(outer: [Point], inner: [Point], place: Point) -> Sight {
   if is_between(outer, inner, place) { return :cut_edge }
   for face in [inner, outer] {
     if face == outer and place.y < inner[0].y { break }
-    if is_between(face, section.mirrored(face), place)
-        and first_crossing(face, place) is some(seen) {
+    if is_between(face, curve.mirrored(face), place) and first_crossing(face, place) is some(seen) {
       return seen
     }
   }

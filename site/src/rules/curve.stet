@@ -8,6 +8,11 @@ pub fn point(x: F64, y: F64) -> Point { vec2(x, y) }
 
 pub fn mix(from: F64, to: F64, fraction: F64) -> F64 { from + (to - from) * fraction }
 
+// The same line on the other side of the axis.
+pub fn mirrored(line: [Point]) -> List<Point> { line.map(it => point(-it.x, it.y)) }
+
+expect mirrored([point(3, 1), point(-2, 5)]) == [point(-3, 1), point(2, 5)]
+
 // Reads between a list's items, where position 2.5 is halfway from the third to the fourth.
 pub fn value_at(values: [F64], position: F64) -> F64 {
   require values.size >= 2

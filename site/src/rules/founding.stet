@@ -49,8 +49,7 @@ fn tallest_piece(stroke: [Point]) -> List<Point> {
   proved require every place in stroke { is_on_sheet(place) }
   claim every place in result { is_on_sheet(place) }
 
-  mirrored = stroke.map(place => point(-place.x, place.y))
-  (right, left) = (tallest_on_right(stroke), tallest_on_right(mirrored))
+  (right, left) = (tallest_on_right(stroke), tallest_on_right(curve.mirrored(stroke)))
   if is_larger(left, right) { left } else { right }
 }
 

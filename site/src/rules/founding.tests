@@ -12,7 +12,7 @@ test "a straight stroke makes a cone of its size" {
 }
 
 test "a side makes the same bell if it's drawn upward, on the left, or on both sides" {
-  left = slope.map(place => point(-place.x, place.y))
+  left = curve.mirrored(slope)
   expect cast(slope.reversed()) == cast(slope)
   expect cast(left) == cast(slope)
   expect cast(left.reversed() + slope) == cast(slope)
@@ -125,5 +125,5 @@ test "a bell follows the whole of any side that never rises" (seed: u32) {
 test "any such side makes the same bell from either end, and on either hand" (seed: u32) {
   stroke = terraced_stroke(seed)
   expect cast(stroke.reversed()) == cast(stroke)
-  expect cast(stroke.map(place => point(-place.x, place.y))) == cast(stroke)
+  expect cast(curve.mirrored(stroke)) == cast(stroke)
 }

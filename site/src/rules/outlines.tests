@@ -1,7 +1,7 @@
 // What's cast from a stroke that has two sides, or a line across its mouth.
 import random
 import ./bell { Bell, centimeters, ring_count }
-import ./curve { Point, point }
+import ./curve { Point, mirrored, point }
 import ./founding { Cast, microns_per_unit }
 import ./samples
 import ./tones { kilograms }
@@ -100,8 +100,6 @@ fn any_wall(edit dice: random.Rng) -> List<Point> {
     point(between(edit dice, 70, 240), between(edit dice, high, low))
   })
 }
-
-fn mirrored(line: [Point]) -> List<Point> { line.map(place => point(-place.x, place.y)) }
 
 // Like a mouse's, its points are whole pixels.
 fn cast_by_mouse(corners: [Point], is_backward: Bool = false) -> Cast {

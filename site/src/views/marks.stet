@@ -53,7 +53,7 @@ pub view Motion(wall: Section, tone: Tone) {
     wall.beside(i, widest_halo * F64(tone.sways[i].abs()) / F64(full_sway))
   })
 
-  <polygon class="halo" points={svg_points(section.mirrored(wall.outer + @halo.reversed()))}/>
+  <polygon class="halo" points={svg_points(curve.mirrored(wall.outer + @halo.reversed()))}/>
   for i, spot in bench.still_points key i {
     edge = curve.along(wall.outer, spot.position())
     label_x = max(-edge.x - 52.0, leftmost_label)

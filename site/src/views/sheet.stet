@@ -90,6 +90,6 @@ view Sweep(stroke: List<Point>) {
       style.animation-delay="{i * 100}ms"
     />
   }
-  <polyline class="mirror" pathLength="1" points={svg_points(section.mirrored(stroke))}/>
+  <polyline class="mirror" pathLength="1" points={svg_points(curve.mirrored(stroke))}/>
   <polyline class="ink" pathLength="1" points={svg_points(stroke)}/>
 }

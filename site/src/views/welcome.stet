@@ -1,6 +1,7 @@
 // What's beside the sheet, before there's a bell.
 import /site/src/bench
 import /site/src/picture/section
+import /site/src/rules/curve
 import /site/src/rules/patterns { Pattern }
 
 pub view Welcome() {
@@ -17,7 +18,7 @@ pub view Welcome() {
       side = pattern.stroke()
       <button disabled={bench.bell is not none} on.click={bench.cast(side)}>
         <svg viewBox="-250 70 500 470" aria-hidden="true">
-          <polygon points={section.svg_points(side + section.mirrored(side).reversed())}/>
+          <polygon points={section.svg_points(side + curve.mirrored(side).reversed())}/>
         </svg>
         {pattern.label}
       </button>
