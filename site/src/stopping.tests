@@ -17,8 +17,8 @@ fn stop_for(tone: Str) -> Text {
 
 fn point_at_temple_ring(tab: BrowserTab, ring: Int) {
   temple = samples.cast(:temple)
-  place = Section(temple, Camera.fitting(temple)).beside(ring, 10.0)
-  tab.point_at(css("#bell"), place.x, place.y)
+  point = Section(temple, Camera.fitting(temple)).beside(ring, 10.0)
+  tab.point_at(css("#bell"), point.x, point.y)
 }
 
 type Hold = mouse | enter

@@ -71,9 +71,9 @@ test "the brush is seen at work in the open bell, and it's over in five seconds"
   wait(1s)
   expect caption(tab) == "Shaving it true…" and not is_marked_true(tab)
   expect paint_at(tab, 60.0, 300.0).r < 100
-  (place, early) = (tab.attribute(css(".brush"), "transform"), figures(tab))
+  (brush_at, early) = (tab.attribute(css(".brush"), "transform"), figures(tab))
   wait(1s)
-  expect tab.attribute(css(".brush"), "transform") != place and figures(tab) != early
+  expect tab.attribute(css(".brush"), "transform") != brush_at and figures(tab) != early
   wait(3s)
   expect tab.count(css(".brush")) == 0 and is_marked_true(tab)
   expect heard().last() == pitches_of(tuned(:lily))

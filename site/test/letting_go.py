@@ -8,14 +8,14 @@ NO_BUTTON, LEFT, RIGHT = 0, 1, 2
 STROKE = [(20, 120), (100, 160), (130, 300), (200, 450)]
 
 # Where the mouse may next be seen, on the stage or over the panel, and what's down by then.
-SIGHTINGS = [(*place, down) for place in [(150, 330), (600, 300)] for down in [NO_BUTTON, RIGHT]]
+SIGHTINGS = [(*point, down) for point in [(150, 330), (600, 300)] for down in [NO_BUTTON, RIGHT]]
 
 
 def start_drawing(browser, pointer="mouse"):
     tab = browser.open_tab()
     tab.mouse("mousePressed", "#sheet", *STROKE[0], LEFT, pointer)
-    for place in STROKE[1:]:
-        tab.mouse("mouseMoved", "#sheet", *place, LEFT, pointer)
+    for point in STROKE[1:]:
+        tab.mouse("mouseMoved", "#sheet", *point, LEFT, pointer)
     return tab
 
 

@@ -39,7 +39,7 @@ pub fn ring_under(wall: Section, pointer: Point) -> RingIndex? {
   painted = Solid { wall }.ring_inside_at(pointer)
   if painted is not none { return painted }
 
-  gaps = wall.outer.map(place => (place - pointer).length())
+  gaps = wall.outer.map(point => (point - pointer).length())
   ring = try gaps.find(try gaps.min())
   is_inside = pointer.x <= wall.outer[ring].x and wall.outer[0].y <= pointer.y <= wall.outer[lip].y
   if is_inside or gaps[ring] <= brush_reach { ring } else { none }

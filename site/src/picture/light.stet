@@ -25,7 +25,7 @@ pub fn Material.in_shadow(self) -> Material {
   Material { ..self, body: @body * 0.45, polish: @polish * 0.4, glow: @body * 0.07 }
 }
 
-// Lights up a place to shave: blue where that lowers the tone, and rose where it raises it.
+// Lights up a ring to shave: blue where that lowers the tone, and rose where it raises it.
 pub fn Material.highlighted(self, strength: F64) -> Material {
   tint = if strength < 0.0 { rgb(0.02, 0.62, 0.85) } else { rgb(1.4, 0.15, 0.45) }
   Material { ..self, glow: @glow + tint * (strength * strength) }
@@ -34,7 +34,7 @@ pub fn Material.highlighted(self, strength: F64) -> Material {
 pub fn Material.where_cut(self) -> Color { @body * 2.6 + rgb(0.1, 0.25, 0.3) }
 
 // `profile` points out of the surface where it crosses the picture on the right. `across` is how
-// far round the ring the place is, from -1 at the left to 1.
+// far round the ring the point is, from -1 at the left to 1.
 pub fn Material.shade(self, profile: Point, across: F64) -> Color {
   right = profile.x * across
   up = -profile.y

@@ -77,10 +77,10 @@ fn Mold.paint_cracks(self, pen: CanvasRenderingContext2D) {
 
 fn Mold.paint_shard(self, pen: CanvasRenderingContext2D, shard: Shard) {
   time = max(0.0, @fallen - shard.delay)
-  place = shard.center + point(shard.center.x * 1.3, gravity * time - 260.0) * time
+  center = shard.center + point(shard.center.x * 1.3, gravity * time - 260.0) * time
   pen.save()
-  pen.global_alpha = 1.0 - curve.ease(time, 0.0, 0.2) * curve.ease(place.y, 460.0, 570.0)
-  pen.translate(place.x, place.y)
+  pen.global_alpha = 1.0 - curve.ease(time, 0.0, 0.2) * curve.ease(center.y, 460.0, 570.0)
+  pen.translate(center.x, center.y)
   pen.rotate(shard.spin * time)
   pen.translate(-shard.center.x, -shard.center.y)
   trace_outline(pen, shard.corners)

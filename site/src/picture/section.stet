@@ -56,7 +56,7 @@ pub fn Section.beside(self, ring: Int, distance: F64) -> Point {
 }
 
 pub fn svg_points(line: [Point]) -> Text {
-  line.map(place => "{place.x.to_fixed(1)},{place.y.to_fixed(1)}").join(" ")
+  line.map(point => "{point.x.to_fixed(1)},{point.y.to_fixed(1)}").join(" ")
 }
 
 pub fn under_pointer(event: PointerEvent) -> Point {

@@ -22,9 +22,9 @@ fn traced(face: [Point]) -> List<Point> {
   List.filled_by(lip * steps_per_ring + 1, i => curve.along(face, F64(i) / F64(steps_per_ring)))
 }
 
-// Walks down one line and back up the other, and sees whether that goes round the place.
-fn is_between(one: [Point], other: [Point], place: Point) -> Bool {
-  rays = (one + other.reversed() + [one[0]]).map(corner => corner - place)
+// Walks down one line and back up the other, and sees whether that goes round the point.
+fn is_between(one: [Point], other: [Point], point: Point) -> Bool {
+  rays = (one + other.reversed() + [one[0]]).map(corner => corner - point)
   var turned = 0.0
   for i in 1..rays.size {
     turned += rays[i - 1].cross(rays[i]).atan2(rays[i - 1].dot(rays[i]))
@@ -33,14 +33,14 @@ fn is_between(one: [Point], other: [Point], place: Point) -> Bool {
   turned.abs() > pi
 }
 
-// Goes down from the crown, until the far side of a ring passes over the place.
-fn first_crossing(face: [Point], place: Point) -> Sight? {
+// Goes down from the crown, until the far side of a ring passes over the point.
+fn first_crossing(face: [Point], point: Point) -> Sight? {
   is_above = face.map(edge => {
-    edge.y - tilt * max(edge.x * edge.x - place.x * place.x, 0.0).sqrt() < place.y
+    edge.y - tilt * max(edge.x * edge.x - point.x * point.x, 0.0).sqrt() < point.y
   })
 
   for i in 1..face.size {
-    if is_above[i - 1] != is_above[i] and max(face[i - 1].x, face[i].x) > place.x {
+    if is_above[i - 1] != is_above[i] and max(face[i - 1].x, face[i].x) > point.x {
       return :inside((F64(i) - 0.5) / F64(steps_per_ring))
     }
   }
@@ -48,25 +48,25 @@ fn first_crossing(face: [Point], place: Point) -> Sight? {
   none
 }
 
-fn is_under_lip(face: [Point], place: Point) -> Bool {
+fn is_under_lip(face: [Point], point: Point) -> Bool {
   rim = face[face.size - 1]
-  is_between(face, curve.mirrored(face), place) and place.x.hypot((rim.y - place.y) / tilt) < rim.x
+  is_between(face, curve.mirrored(face), point) and point.x.hypot((rim.y - point.y) / tilt) < rim.x
 }
 
-fn sight(outer: [Point], inner: [Point], place: Point) -> Sight {
-  if is_between(outer, inner, place) { return :cut_edge }
+fn sight(outer: [Point], inner: [Point], point: Point) -> Sight {
+  if is_between(outer, inner, point) { return :cut_edge }
   for face in [inner, outer] {
-    if face == outer and place.y < inner[0].y { break }
-    if is_between(face, curve.mirrored(face), place) and first_crossing(face, place) is some(seen) {
+    if face == outer and point.y < inner[0].y { break }
+    if is_between(face, curve.mirrored(face), point) and first_crossing(face, point) is some(seen) {
       return seen
     }
   }
 
-  if is_under_lip(inner, place) or is_under_lip(outer, place) { :mouth } else { :elsewhere }
+  if is_under_lip(inner, point) or is_under_lip(outer, point) { :mouth } else { :elsewhere }
 }
 
-fn nearest_ring(wall: Section, place: Point) -> Int? {
-  List.filled_by(ring_count, ring => ring).min_by(ring => (wall.outer[ring] - place).length())
+fn nearest_ring(wall: Section, point: Point) -> Int? {
+  List.filled_by(ring_count, ring => ring).min_by(ring => (wall.outer[ring] - point).length())
 }
 
 fn expect_brush_follows_eye(bell: Bell, seed: Int) {
@@ -76,21 +76,21 @@ fn expect_brush_follows_eye(bell: Bell, seed: Int) {
   for ring, edge in wall.outer {
     on_bar = wall.beside(ring, 10.0 + 48.0 * dice.float())
     within = point(1.0 + edge.x * dice.float(), edge.y - 30.0 * dice.float())
-    for place in [within, on_bar] {
-      if place.x < 1.0 { continue }
+    for pointer in [within, on_bar] {
+      if pointer.x < 1.0 { continue }
 
       // The eye looks at the corners of a pixel, and can't judge one that's on a border.
       sights = [(-0.5, -0.5), (0.5, -0.5), (-0.5, 0.5), (0.5, 0.5)].map(
-        ((x, y)) => sight(outer, inner, place + point(x, y))
+        ((x, y)) => sight(outer, inner, pointer + point(x, y))
       )
       depths = sights.filter_map(it => if it is :inside(down) { down } else { none }).sorted()
-      found = ring_under(wall, place)
+      found = ring_under(wall, pointer)
       if depths is [least, _, _, most] {
         expect found is some(at) and least - paint_below <= F64(at) <= most + paint_above
       } else if sights.has(:mouth) {
         if sights.all(it => it == :mouth) { expect found == lip }
-      } else if sights.all(it => it == :cut_edge) or (place == on_bar and depths.is_empty()) {
-        expect found == nearest_ring(wall, place)
+      } else if sights.all(it => it == :cut_edge) or (pointer == on_bar and depths.is_empty()) {
+        expect found == nearest_ring(wall, pointer)
       }
     }
   }

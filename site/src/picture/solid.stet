@@ -27,11 +27,11 @@ pub data Solid {
 }
 
 // One level of a face, `position` rings below the crown. `facing` points away from the axis.
-data Slice { position: F64, place: Point, facing: Point }
+data Slice { position: F64, edge: Point, facing: Point }
 
 pub fn Solid.paint(self, pen: CanvasRenderingContext2D) {
   (outside, inside) = (with_wires(slices(@wall.outer)), slices(@wall.inner))
-  colors = outside.map(slice => gradient(pen, slice.place.x, slice.facing, @material))
+  colors = outside.map(slice => gradient(pen, slice.edge.x, slice.facing, @material))
   @paint_bands(pen, outside, colors, 0.0, min(@swept, pi))
   if @swept < tau {
     @paint_hollow(pen, inside)
@@ -48,39 +48,39 @@ pub fn Solid.paint(self, pen: CanvasRenderingContext2D) {
 // painted, so this edge stops level with the outer face, or it would hang there as a spike.
 fn Solid.near_edge(self, outside: [Slice], inside: [Slice]) -> List<Point> {
   outer = @profile(outside, @swept)
-  lowest = outer.map(place => place.y).max() else panic("a face has slices")
-  outer + @profile(inside.reversed(), @swept).map(place => point(place.x, min(place.y, lowest)))
+  lowest = outer.map(point => point.y).max() else panic("a face has slices")
+  outer + @profile(inside.reversed(), @swept).map(it => point(it.x, min(it.y, lowest)))
 }
 
-// The ring that `paint` leaves showing at a place on the inside of an open bell, right of the axis.
+// The ring that `paint` leaves showing at a point on the inside of an open bell, right of the axis.
 // The empty mouth counts as the lip. It's none on the cut edge, and wherever the inside isn't.
-pub fn Solid.ring_inside_at(self, place: Point) -> RingIndex? {
+pub fn Solid.ring_inside_at(self, point: Point) -> RingIndex? {
   (outside, inside) = (slices(@wall.outer), slices(@wall.inner))
-  if curve.encloses(@profile(outside + inside.reversed(), 0.0), place) { return none }
-  if @far_ring_at(inside, place) is some(ring) { return ring }
+  if curve.encloses(@profile(outside + inside.reversed(), 0.0), point) { return none }
+  if @far_ring_at(inside, point) is some(ring) { return ring }
 
   // Under a lip that turns inward, the outer face shows past the end of the inner one. It also
   // shows beside the hanger, but that's the crown, and not the inside.
-  if place.y < @wall.inner[0].y { return none }
-  if @far_ring_at(outside, place) is some(ring) { return ring }
-  if @is_seen_through(inside, place) or @is_seen_through(outside, place) { lip } else { none }
+  if point.y < @wall.inner[0].y { return none }
+  if @far_ring_at(outside, point) is some(ring) { return ring }
+  if @is_seen_through(inside, point) or @is_seen_through(outside, point) { lip } else { none }
 }
 
-fn Solid.is_seen_through(self, face: [Slice], place: Point) -> Bool {
-  curve.encloses(@opening(face), place)
+fn Solid.is_seen_through(self, face: [Slice], point: Point) -> Bool {
+  curve.encloses(@opening(face), point)
 }
 
 // Where bands overlap, the one that's nearest the crown is painted on top.
-fn Solid.far_ring_at(self, face: [Slice], place: Point) -> RingIndex? {
-  if not @is_seen_through(face, place) { return none }
-  top = try @bands(face, 0.0, pi).find_where(band => curve.encloses(band, place))
+fn Solid.far_ring_at(self, face: [Slice], point: Point) -> RingIndex? {
+  if not @is_seen_through(face, point) { return none }
+  top = try @bands(face, 0.0, pi).find_where(band => curve.encloses(band, point))
   (top + slices_per_ring / 2) / slices_per_ring
 }
 
 fn Solid.paint_hollow(self, pen: CanvasRenderingContext2D, inside: [Slice]) {
   colors = inside.map(slice => {
     material = @material.in_shadow().highlighted(curve.value_at(@highlights, slice.position))
-    gradient(pen, slice.place.x, slice.facing * -1.0, material)
+    gradient(pen, slice.edge.x, slice.facing * -1.0, material)
   })
 
   pen.save()
@@ -101,7 +101,7 @@ fn slices(face: [Point]) -> List<Slice> {
     position = F64(i) / F64(slices_per_ring)
     (above, below) = (max(position - 0.5, 0.0), min(position + 0.5, F64(lip)))
     downward = (curve.along(face, below) - curve.along(face, above)).normalize_or_zero()
-    Slice { position, place: curve.along(face, position), facing: point(downward.y, -downward.x) }
+    Slice { position, edge: curve.along(face, position), facing: point(downward.y, -downward.x) }
   })
 }
 
@@ -150,12 +150,12 @@ fn Solid.profile(self, face: [Slice], angle: F64) -> List<Point> {
 }
 
 fn Solid.turned(self, slice: Slice, angle: F64) -> Point {
-  var radius = slice.place.x
+  var radius = slice.edge.x
   for ripple in @ripples {
     radius += curve.value_at(ripple.swings, slice.position) * (F64(ripple.waves) * angle).cos()
   }
 
-  point(radius * angle.cos(), slice.place.y - tilt * radius * angle.sin())
+  point(radius * angle.cos(), slice.edge.y - tilt * radius * angle.sin())
 }
 
 fn gradient(

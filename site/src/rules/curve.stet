@@ -42,7 +42,7 @@ pub fn resampled(line: [Point], count: Size) -> List<Point> {
 
 // Such a line can be measured without overflow, however many points it has.
 spec fn is_modest(line: [Point]) -> Bool {
-  every place in line { place.x.abs() <= 2e3 and place.y.abs() <= 2e3 }
+  every point in line { point.x.abs() <= 2e3 and point.y.abs() <= 2e3 }
 }
 
 spec fn are_finite(distances: [F64]) -> Bool {
@@ -160,13 +160,13 @@ pub fn along(line: [Point], position: F64) -> Point {
 expect along([point(0, 0), point(4, 1), point(0, 2)], 1.0) == point(4, 1)
 expect along([point(0, 0), point(4, 1), point(0, 2)], 0.5) == point(2.5, 0.5)
 
-// Whether a closed outline winds round a place, which is how a canvas decides what to fill.
-pub fn encloses(outline: [Point], place: Point) -> Bool {
+// Whether a closed outline winds round a point, which is how a canvas decides what to fill.
+pub fn encloses(outline: [Point], point: Point) -> Bool {
   var turns = 0
   for i, from in outline {
     to = outline[(i + 1) % outline.size]
-    if from.y <= place.y < to.y and (to - from).cross(place - from) > 0.0 { turns += 1 }
-    if to.y <= place.y < from.y and (to - from).cross(place - from) < 0.0 { turns -= 1 }
+    if from.y <= point.y < to.y and (to - from).cross(point - from) > 0.0 { turns += 1 }
+    if to.y <= point.y < from.y and (to - from).cross(point - from) < 0.0 { turns -= 1 }
   }
 
   turns != 0

@@ -27,15 +27,15 @@ pub type Flaw = too_short | too_narrow
 // `crown_y` is where the bell's top is on the sheet, so that it can appear just where it was drawn.
 pub data Cast { bell: Bell, crown_y: F64 }
 
-pub fn on_sheet(place: Point) -> Point {
-  point(place.x.clamp(-sheet_radius, sheet_radius), place.y.clamp(sheet_top, sheet_bottom))
+pub fn on_sheet(drawn: Point) -> Point {
+  point(drawn.x.clamp(-sheet_radius, sheet_radius), drawn.y.clamp(sheet_top, sheet_bottom))
 }
 
 pub fn cast(stroke: [Point]) -> Cast fails Flaw uses nothing {
   claim never panics
   claim terminates
 
-  side = falling_side(tallest_piece(stroke.filter(place => place.is_finite()).map(on_sheet)))
+  side = falling_side(tallest_piece(stroke.filter(point => point.is_finite()).map(on_sheet)))
   if height(side) < least_height { fail Flaw.too_short }
   if widest(side) < least_radius { fail Flaw.too_narrow }
 
@@ -46,16 +46,16 @@ pub fn cast(stroke: [Point]) -> Cast fails Flaw uses nothing {
 // The center line cuts a stroke into pieces, and this gives the tallest, on the right-hand side. A
 // piece may stray over the line by the crown's radius, since the wall never comes nearer than that.
 fn tallest_piece(stroke: [Point]) -> List<Point> {
-  proved require every place in stroke { is_on_sheet(place) }
-  claim every place in result { is_on_sheet(place) }
+  proved require every point in stroke { is_on_sheet(point) }
+  claim every point in result { is_on_sheet(point) }
 
   (right, left) = (tallest_on_right(stroke), tallest_on_right(curve.mirrored(stroke)))
   if is_larger(left, right) { left } else { right }
 }
 
 fn tallest_on_right(stroke: [Point]) -> List<Point> {
-  proved require every place in stroke { is_on_sheet(place) }
-  claim every place in result { is_on_sheet(place) }
+  proved require every point in stroke { is_on_sheet(point) }
+  claim every point in result { is_on_sheet(point) }
 
   var tallest = List<Point>(), start = 0
   for end in 0..=stroke.size {
@@ -82,7 +82,7 @@ fn is_larger(piece: [Point], other: [Point]) -> Bool {
 // People draw downward or upward, and may turn back. In each case, the side is the longer fall from
 // the stroke's highest point.
 fn falling_side(stroke: [Point]) -> List<Point> {
-  proved require every place in stroke { is_on_sheet(place) }
+  proved require every point in stroke { is_on_sheet(point) }
   claim is_side(result)
 
   (onward, backward) = (from_top(stroke), from_top(stroke.reversed()))
@@ -91,12 +91,12 @@ fn falling_side(stroke: [Point]) -> List<Point> {
 
 // Goes on from the first of the highest points.
 fn from_top(stroke: [Point]) -> List<Point> {
-  proved require every place in stroke { is_on_sheet(place) }
-  claim every place in result { is_on_sheet(place) }
+  proved require every point in stroke { is_on_sheet(point) }
+  claim every point in result { is_on_sheet(point) }
 
   var top = 0
-  for i, place in stroke {
-    if place.y < stroke[top].y { top = i }
+  for i, point in stroke {
+    if point.y < stroke[top].y { top = i }
   }
 
   stroke[top..].list()
@@ -105,13 +105,13 @@ fn from_top(stroke: [Point]) -> List<Point> {
 // The lip is the last of the lowest points, unless that's on a line across the mouth. Then it's the
 // corner where that line leaves the wall.
 fn down_to_lip(stroke: [Point]) -> List<Point> {
-  proved require every place in stroke { is_on_sheet(place) }
-  claim every place in result { is_on_sheet(place) }
+  proved require every point in stroke { is_on_sheet(point) }
+  claim every point in result { is_on_sheet(point) }
 
   if stroke.is_empty() { return [] }
   var lowest = 0
-  for i, place in stroke {
-    if place.y >= stroke[lowest].y { lowest = i }
+  for i, point in stroke {
+    if point.y >= stroke[lowest].y { lowest = i }
   }
 
   var corner = lowest
@@ -125,7 +125,7 @@ fn down_to_lip(stroke: [Point]) -> List<Point> {
 }
 
 // How far down and out a point is. Depth counts for more, so that a wall which curls in is kept.
-fn jut(place: Point) -> F64 { place.x + 4.0 * place.y }
+fn jut(point: Point) -> F64 { point.x + 4.0 * point.y }
 
 // Whether the line starts with a stretch that runs well inward, is nearly level, and takes in its
 // lowest point. It's judged as a whole, since a mouse draws a gentle slope as steep little steps.
@@ -133,9 +133,9 @@ fn crosses_mouth(line: [Point], lowest: Size) -> Bool {
   require lowest < line.size
 
   var top = line[0].y
-  for i, place in line {
-    top = min(top, place.y)
-    inward = line[0].x - place.x
+  for i, point in line {
+    top = min(top, point.y)
+    inward = line[0].x - point.x
     if i < lowest or inward < least_mouth_share * line[0].x { continue }
     if line[lowest].y - top <= mouth_slope * inward { return true }
   }
@@ -146,12 +146,12 @@ fn crosses_mouth(line: [Point], lowest: Size) -> Bool {
 // Rings can only be stacked, so this leaves out whatever turns back up. A level line is followed
 // outward, but not in.
 fn fall(stroke: [Point]) -> List<Point> {
-  proved require every place in stroke { is_on_sheet(place) }
+  proved require every point in stroke { is_on_sheet(point) }
   claim is_side(result)
 
   var side = List<Point>()
-  for place in stroke {
-    next = point(max(place.x, crown_radius), place.y)
+  for drawn in stroke {
+    next = point(max(drawn.x, crown_radius), drawn.y)
     if side.last() is some(last) {
       if next.y < last.y or (next.y == last.y and next.x <= last.x) { continue }
     }
@@ -182,7 +182,7 @@ fn profile_of(side: [Point]) -> List<Point> {
   require side.size >= 2
   proved require hangs_from_crown(side, 1)
   claim result.size == ring_count
-  claim every place in result { fits_a_ring(place, result[0].y) }
+  claim every point in result { fits_a_ring(point, result[0].y) }
 
   spec frame = sheet_below(side[0].y)
   spaced = curve.resampled(side, 4 * lip + 1)
@@ -197,7 +197,7 @@ fn profile_of(side: [Point]) -> List<Point> {
 
 fn bell_along(profile: [Point]) -> Bell {
   require profile.size == ring_count
-  proved require every place in profile { fits_a_ring(place, profile[0].y) }
+  proved require every point in profile { fits_a_ring(point, profile[0].y) }
   claim never panics
 
   radius = widest(profile)
@@ -232,19 +232,19 @@ fn microns(units: F64) -> Int {
 }
 
 fn height(line: [Point]) -> F64 {
-  levels = line.map(place => place.y)
+  levels = line.map(point => point.y)
   (levels.max() else 0.0) - (levels.min() else 0.0)
 }
 
-fn widest(side: [Point]) -> F64 { side.map(place => place.x).max() else 0.0 }
+fn widest(side: [Point]) -> F64 { side.map(point => point.x).max() else 0.0 }
 
-spec fn is_on_sheet(place: Point) -> Bool {
-  place.x.abs() <= sheet_radius and sheet_top <= place.y <= sheet_bottom
+spec fn is_on_sheet(point: Point) -> Bool {
+  point.x.abs() <= sheet_radius and sheet_top <= point.y <= sheet_bottom
 }
 
 spec fn is_side(line: [Point]) -> Bool {
-  every place in line {
-    is_on_sheet(place) and place.x >= crown_radius and place.y >= line[0].y
+  every point in line {
+    is_on_sheet(point) and point.x >= crown_radius and point.y >= line[0].y
   }
 }
 
@@ -260,7 +260,7 @@ spec fn sheet_below(top: Edge) -> Frame {
 }
 
 // A point may be a hair above the crown, since that rounds to a depth of no microns.
-spec fn fits_a_ring(place: Point, crown_y: F64) -> Bool {
-  crown_radius - 1.0 <= place.x <= sheet_radius + 1.0
-    and -1e-6 <= place.y - crown_y <= sheet_bottom + 1.0
+spec fn fits_a_ring(point: Point, crown_y: F64) -> Bool {
+  crown_radius - 1.0 <= point.x <= sheet_radius + 1.0
+    and -1e-6 <= point.y - crown_y <= sheet_bottom + 1.0
 }

@@ -70,8 +70,8 @@ test "any scribble is refused, or makes rings that are stacked downward" (moves:
   expect_stacked(moves.map(((x, y)) => point(F64(x % 400), F64(y % 310) + 310.0)))
 }
 
-test "so does a stroke of wild numbers" (places: List<(F64, F64)>) {
-  expect_stacked(places.map(((x, y)) => point(x, y)))
+test "so does a stroke of wild numbers" (points: List<(F64, F64)>) {
+  expect_stacked(points.map(((x, y)) => point(x, y)))
 }
 
 test "a stroke that starts at the crown's edge has a dome of no length, and keeps its top" {
@@ -98,11 +98,11 @@ fn terraced_stroke(seed: Int) -> List<Point> {
   }
 
   corners.push(corners[corners.size - 1] + point(F64(dice.below(100)), 0))
-  curve.resampled(corners, 1_000).map(place => point(place.x.round(), place.y.round()))
+  curve.resampled(corners, 1_000).map(it => point(it.x.round(), it.y.round()))
 }
 
 fn is_within(reach: F64, line: [Point], other: [Point]) -> Bool {
-  line.all(place => other.any(near => (near - place).length() <= reach))
+  line.all(point => other.any(near => (near - point).length() <= reach))
 }
 
 test "a bell follows the whole of any side that never rises" (seed: u32) {
@@ -112,7 +112,7 @@ test "a bell follows the whole of any side that never rises" (seed: u32) {
     point(F64(ring.radius), F64(ring.depth)) / microns_per_unit + point(0, made.crown_y)
   })
 
-  lowest_and_widest = stroke.max_by(place => 1_000.0 * place.y + place.x) else panic("no stroke")
+  lowest_and_widest = stroke.max_by(point => 1_000.0 * point.y + point.x) else panic("no stroke")
   expect is_within(0.01, [stroke[0], lowest_and_widest], [outline[0], outline[lip]])
 
   // Smoothing rounds a corner off, by less than one ring's share of the stroke.

@@ -16,12 +16,12 @@ spec fn is_between(value: F64, low: Edge, high: Edge, hairs: Int) -> Bool {
   0 <= hairs <= most_hairs and low - F64(hairs) * hair <= value <= high + F64(hairs) * hair
 }
 
-pub spec fn Frame.holds(self, place: Point, hairs: Int) -> Bool {
-  is_between(place.x, @left, @right, hairs) and is_between(place.y, @top, @bottom, hairs)
+pub spec fn Frame.holds(self, point: Point, hairs: Int) -> Bool {
+  is_between(point.x, @left, @right, hairs) and is_between(point.y, @top, @bottom, hairs)
 }
 
 pub spec fn Frame.holds_all(self, line: [Point], hairs: Int) -> Bool {
-  every place in line { @holds(place, hairs) }
+  every point in line { @holds(point, hairs) }
 }
 
 // Any frame that held the old line holds the new one, with this many more hairs to spare.
@@ -33,9 +33,9 @@ pub spec fn stays_framed(before: [Point], after: [Point], more_hairs: Int) -> Bo
   }
 }
 
-pub proof fn holds_loosely(frame: Frame, hairs: Int, place: Point) {
-  require hairs < most_hairs, frame.holds(place, hairs)
-  claim frame.holds(place, hairs + 1)
+pub proof fn holds_loosely(frame: Frame, hairs: Int, point: Point) {
+  require hairs < most_hairs, frame.holds(point, hairs)
+  claim frame.holds(point, hairs + 1)
 }
 
 pub proof fn holds_mix(frame: Frame, hairs: Int, from: Point, to: Point, fraction: F64) {
@@ -47,10 +47,10 @@ pub proof fn holds_mix(frame: Frame, hairs: Int, from: Point, to: Point, fractio
   mix_is_between(frame.top, frame.bottom, hairs, from.y, to.y, fraction)
 }
 
-pub proof fn holds_average(frame: Frame, hairs: Int, before: Point, place: Point, after: Point) {
+pub proof fn holds_average(frame: Frame, hairs: Int, before: Point, point: Point, after: Point) {
   require hairs < most_hairs
-  require frame.holds(before, hairs), frame.holds(place, hairs), frame.holds(after, hairs)
-  claim frame.holds((before + place * 2.0 + after) / 4.0, hairs + 1)
+  require frame.holds(before, hairs), frame.holds(point, hairs), frame.holds(after, hairs)
+  claim frame.holds((before + point * 2.0 + after) / 4.0, hairs + 1)
 }
 
 proof fn mix_is_between(low: Edge, high: Edge, hairs: Int, from: F64, to: F64, fraction: F64) {

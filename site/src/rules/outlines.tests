@@ -103,7 +103,7 @@ fn any_wall(edit dice: random.Rng) -> List<Point> {
 
 // Like a mouse's, its points are whole pixels.
 fn cast_by_mouse(corners: [Point], is_backward: Bool = false) -> Cast {
-  stroke = traced(corners).map(place => point(place.x.round(), place.y.round()))
+  stroke = traced(corners).map(it => point(it.x.round(), it.y.round()))
   founding.cast(if is_backward { stroke.reversed() } else { stroke })
 }
 
@@ -121,8 +121,8 @@ fn distance(first: Cast, second: Cast) -> F64 {
 test "any whole outline casts one of its sides, and the same from either end" (seed: u32) {
   var dice = random.new(seed)
   right = any_wall(edit dice)
-  left = mirrored(right).map(place => {
-    place + point(between(edit dice, -6, 6), between(edit dice, -6, 6))
+  left = mirrored(right).map(corner => {
+    corner + point(between(edit dice, -6, 6), between(edit dice, -6, 6))
   })
 
   // Its top is flat or pointed. It's left open, or else closed from any of its corners.
@@ -178,7 +178,7 @@ fn side_with_rolled_lip(seed: Int) -> List<Point> {
   })
 
   // The sheet's edge would flatten the lowest into a real line.
-  traced(side + roll).map(place => point(place.x.round(), place.y.round() - 40.0))
+  traced(side + roll).map(it => point(it.x.round(), it.y.round() - 40.0))
 }
 
 fn checksum(stroke_of: fn(Int) -> List<Point>) -> Int {

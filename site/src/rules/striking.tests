@@ -36,11 +36,11 @@ test "a blow at a still point leaves out that tone, and no other" {
 
 // The solver alone gives the first one's undeciem a turn too many, and the second's prime none.
 test "a bell with twin stretches has the right number of still points too" {
-  places = each(
+  corners = each(
     [(1_000, 0), (1_000, 1_100_000), (1_000, 0)].list(),
     [(1_000, 0), (700_000, 0), (1_000, 1_100_000), (700_000, 1_100_000), (1_000, 0)].list(),
   )
-  twinned = odd_bell(places.map(((radius, depth)) => Ring { radius, depth, wall: 200_000 }))
+  twinned = odd_bell(corners.map(((radius, depth)) => Ring { radius, depth, wall: 200_000 }))
   for tone in tones.of(twinned) {
     expect still_points(tone).size == tone.partial.still_rings + 1
   }

@@ -66,13 +66,13 @@ pub view Motion(wall: Section, tone: Tone) {
 }
 
 pub view BrushHead(wall: Section, ring: Int) {
-  live place = wall.inner[ring]
-  live degrees = handle_angle(@place, section.inward(wall.outer, ring), brush_length).to_degrees()
+  live tip = wall.inner[ring]
+  live degrees = handle_angle(@tip, section.inward(wall.outer, ring), brush_length).to_degrees()
 
   <g
     class="brush"
     class.refused={lathe.was_refused}
-    transform="translate({@place.x} {@place.y}) rotate({@degrees})"
+    transform="translate({@tip.x} {@tip.y}) rotate({@degrees})"
   >
     <line class="handle" x1="30" x2={brush_length}/>
     for bristle in -4..=4 {

@@ -82,11 +82,11 @@ pub view Sheet() {
 
 // A stroke, with a hint of the rings that it will be spun into.
 view Sweep(stroke: List<Point>) {
-  for i, place in curve.resampled(stroke, 24) key i {
+  for i, point in curve.resampled(stroke, 24) key i {
     <ellipse
-      cy={place.y}
-      rx={place.x.abs()}
-      ry={place.x.abs() * tilt}
+      cy={point.y}
+      rx={point.x.abs()}
+      ry={point.x.abs() * tilt}
       style.animation-delay="{i * 100}ms"
     />
   }

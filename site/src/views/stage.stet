@@ -17,7 +17,7 @@ import ./replay { BrushAtWork }
 const tremor = 3.0
 
 // Where the pointer is, and where it was when it put the brush on its ring.
-data Hand { place: Point, aimed_from: Point }
+data Hand { pointer: Point, aimed_from: Point }
 
 pub view Stage(bell: Bell) {
   var mallet: Spot? = none
@@ -41,11 +41,11 @@ pub view Stage(bell: Bell) {
     run while not lathe.is_planted
     restart on @wall
 
-    if lathe.next_cut is not none and @hand is some(hand) { aim_brush(hand.place) }
+    if lathe.next_cut is not none and @hand is some(hand) { aim_brush(hand.pointer) }
   }
 
   fn aim_brush(pointer: Point) {
-    @hand = Hand { place: pointer, aimed_from: pointer }
+    @hand = Hand { pointer, aimed_from: pointer }
     lathe.aim(aiming.ring_under(@wall, pointer))
   }
 
@@ -53,7 +53,7 @@ pub view Stage(bell: Bell) {
     if lathe.held_by is some(id) and id != event.id { return }
     pointer = section.under_pointer(event)
     if lathe.is_planted and @hand?.aimed_from is some(start) {
-      @hand = Hand { place: pointer, aimed_from: start }
+      @hand = Hand { pointer, aimed_from: start }
       if (pointer - start).length() * event.width / section.stage_width <= tremor { return }
     }
 

@@ -206,13 +206,13 @@ class Tab:
         }}"""))
 
     def click(self, text):
-        place = self.middle_of_button(text)
+        point = self.middle_of_button(text)
         for kind in ["mousePressed", "mouseReleased"]:
-            self.call("Input.dispatchMouseEvent", type=kind, button="left", clickCount=1, **place)
+            self.call("Input.dispatchMouseEvent", type=kind, button="left", clickCount=1, **point)
 
     def mouse(self, kind, svg, x, y, buttons, pointer="mouse"):
-        """The place is in the drawing's own units, and `buttons` has a bit for each that's down."""
-        place = self.evaluate(f"""{{
+        """The point is in the drawing's own units, and `buttons` has a bit for each that's down."""
+        point = self.evaluate(f"""{{
             const matrix = document.querySelector({json.dumps(svg)}).getScreenCTM();
             const {{ x, y }} = new DOMPoint({x}, {y}).matrixTransform(matrix);
             ({{ x, y }});
@@ -220,11 +220,11 @@ class Tab:
         is_left = kind != "mouseMoved" or buttons & 1
         button = "left" if is_left else "right" if buttons else "none"
         event = {"type": kind, "button": button, "buttons": buttons, "pointerType": pointer}
-        self.call("Input.dispatchMouseEvent", **event, **place)
+        self.call("Input.dispatchMouseEvent", **event, **point)
 
     def tap(self, text):
-        place = self.middle_of_button(text)
-        self.call("Input.dispatchTouchEvent", type="touchStart", touchPoints=[place])
+        point = self.middle_of_button(text)
+        self.call("Input.dispatchTouchEvent", type="touchStart", touchPoints=[point])
         self.call("Input.dispatchTouchEvent", type="touchEnd", touchPoints=[])
 
     def press(self, key):
