@@ -8,8 +8,11 @@ pub const lip = ring_count - 1
 // Ring 0 is the crown, which the bell hangs from.
 pub type RingIndex = Int where 0 <= it <= lip
 
-pub type Radius = Int where 1_000 <= it <= 700_000
-pub type Depth = Int where 0 <= it <= 1_100_000
+pub const largest_radius = 700_000
+pub const largest_depth = 1_100_000
+
+pub type Radius = Int where 1_000 <= it <= largest_radius
+pub type Depth = Int where 0 <= it <= largest_depth
 pub type Wall = Int where 1 <= it <= 200_000
 
 // The radius and the depth below the crown are those of the bell's outer face.

@@ -1,7 +1,7 @@
-// Copies one bell in eight sizes. Scaling a bell moves all of its tones alike, so the copies keep
-// its tuning.
-import ./bell { Bell, Depth, Radius, Ring, Wall, ring_count }
+// Copies one bell in eight sizes, each of which keeps its tuning.
+import ./bell { Bell }
 import ./pitch
+import ./resizing
 import ./tones { Partial }
 
 const major_scale = [0, 2, 4, 5, 7, 9, 11, 12]
@@ -35,14 +35,5 @@ fn is_in_tune(bell: Bell, other: Bell, semitones: Int) -> Bool {
 // It's none if the copy would be too large or too small to cast.
 fn transposed(bell: Bell, semitones: Int) -> Bell? {
   factor = (F64(-semitones) / 12.0).exp2()
-  rings = bell.rings.filter_map(ring => Ring {
-    radius: try Radius.of(scaled(ring.radius, factor)),
-    depth: try Depth.of(scaled(ring.depth, factor)),
-    wall: try Wall.of(scaled(ring.wall, factor)),
-  })
-
-  if rings.size == ring_count { Bell { rings } } else { none }
+  resizing.resized(bell, factor, :up) catch _ { return none }
 }
-
-// It rounds up, so that the thinnest wall is still a wall.
-fn scaled(microns: Int, factor: F64) -> Int { (F64(microns) * factor).ceil().to_int_clamped() }

@@ -1,4 +1,4 @@
-import ./bell { Cut, lip }
+import ./bell { Cut, Ring, lip, ring_count }
 import ./patterns { Pattern }
 import ./pitch
 import ./samples { cast, drawn, tube }

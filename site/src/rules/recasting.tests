@@ -1,4 +1,4 @@
-import ./bell { Cut, lip }
+import ./bell { Cut, Ring, lip }
 import ./patterns { Pattern }
 import ./samples { after_passes, cast, drawn, extreme_rings, odd_bell, tube, worn }
 import ./tuner_check

@@ -2,7 +2,8 @@
 import /site/src/bench
 import /site/src/rules/bell { Bell, centimeters }
 import /site/src/rules/pitch
-import /site/src/rules/recasting { Note, Refusal, highest_note, lowest_note, tallest, widest }
+import /site/src/rules/recasting { Note, highest_note, lowest_note }
+import /site/src/rules/resizing { Refusal, tallest, widest }
 import /site/src/rules/tones
 
 pub view Recast(bell: Bell) {
