@@ -2,7 +2,7 @@
 // down.
 import /site/src/rules/bell { Bell, lip, ring_count }
 import /site/src/rules/curve { Point, point }
-import /site/src/rules/founding { microns_per_unit }
+import /site/src/rules/sheet { microns_per_unit }
 
 pub const stage_width = 800.0
 pub const stage_height = 600.0

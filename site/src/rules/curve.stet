@@ -8,6 +8,13 @@ pub fn point(x: F64, y: F64) -> Point { vec2(x, y) }
 
 pub fn mix(from: F64, to: F64, fraction: F64) -> F64 { from + (to - from) * fraction }
 
+pub fn height(line: [Point]) -> F64 {
+  levels = line.map(point => point.y)
+  (levels.max() else 0.0) - (levels.min() else 0.0)
+}
+
+pub fn rightmost(line: [Point]) -> F64 { line.map(point => point.x).max() else 0.0 }
+
 // The same line on the other side of the axis.
 pub fn mirrored(line: [Point]) -> List<Point> { line.map(it => point(-it.x, it.y)) }
 

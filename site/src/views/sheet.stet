@@ -2,8 +2,9 @@
 import /site/src/bench
 import /site/src/picture/section { svg_points, tilt }
 import /site/src/rules/curve { Point }
-import /site/src/rules/founding { Flaw, sheet_bottom, sheet_radius, sheet_top }
+import /site/src/rules/founding { Flaw }
 import /site/src/rules/patterns { Pattern }
+import /site/src/rules/sheet { on_sheet, sheet_bottom, sheet_radius, sheet_top }
 import ./mouse
 
 const example = Pattern.church.stroke()
@@ -30,7 +31,7 @@ pub view Sheet() {
 
   fn extend(event: PointerEvent) {
     if @pointer_id == event.id {
-      @stroke.push(founding.on_sheet(section.under_pointer(event)))
+      @stroke.push(on_sheet(section.under_pointer(event)))
     }
   }
 

@@ -1,9 +1,10 @@
 // What's cast from a stroke that has two sides, or a line across its mouth.
 import random
 import ./bell { Bell, centimeters, ring_count }
-import ./curve { Point, mirrored, point }
-import ./founding { Cast, microns_per_unit }
+import ./curve { mirrored }
+import ./founding { Cast }
 import ./samples
+import ./sheet { microns_per_unit }
 import ./tones { kilograms }
 
 // As a hand draws, there's a point every 8 units or so between the corners.
