@@ -50,17 +50,17 @@ table explain(trouble: Trouble) -> Str {
 
 view Troubles() {
   if speaker.trouble is some(trouble) { <p class="refusal" role="alert">{explain(trouble)}</p> }
-  if saved_row.is_unreadable {
+  if saved_row.damage.is_to_whole_row {
     <p class="refusal" role="alert">"Your saved row of bells couldn't be read."</p>
   }
-  if saved_row.damaged_bells > 0 {
+  if saved_row.damage.bells > 0 {
     <p class="refusal" role="alert">
-      "{saved_row.damaged_bells.with_noun("bell", "bells")} in your saved row couldn't be read."
+      "{saved_row.damage.bells.with_noun("bell", "bells")} in your saved row couldn't be read."
     </p>
   }
-  if saved_row.damaged_spots > 0 {
+  if saved_row.damage.spots > 0 {
     <p class="refusal" role="alert">
-      "Where to strike {saved_row.damaged_spots.with_noun("bell", "bells")} in your saved row couldn't be read."
+      "Where to strike {saved_row.damage.spots.with_noun("bell", "bells")} in your saved row couldn't be read."
     </p>
   }
   if bench.is_unreadable {

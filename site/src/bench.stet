@@ -2,6 +2,7 @@
 import json { Json }
 import storage
 import extra/undo { History }
+import ./crash_proof
 import ./picture/ripples { Sounding }
 import ./rules/bell { Bell, Cut }
 import ./rules/curve { Point }
@@ -10,7 +11,6 @@ import ./rules/recasting { Note }
 import ./rules/striking { Spot, Voice }
 import ./rules/tones { Partial, Tone, full_sway }
 import ./rules/tuner_check { Way }
-import ./saved_row
 import ./sound/speaker { Speaker }
 import ./this_tab
 
@@ -85,7 +85,7 @@ task open {
   recover_own_change()
 
   // An earlier version of the page may have left a bell here, and remembered no last bench.
-  await sleep(saved_row.recovery_time)
+  await sleep(crash_proof.recovery_time)
   if @bell is not none and @last.found is none and not @last.is_unreadable { save_as_last() }
 }
 
