@@ -2,6 +2,7 @@ import widgets/toasts { ToastList }
 import widgets/tooltips { Tooltips }
 import ./bench
 import ./keys
+import ./saved_bench
 import ./saved_row
 import ./sound/speaker { BrowserSpeaker, Speaker, Trouble }
 import ./views/bell_row { BellRow }
@@ -63,7 +64,7 @@ view Troubles() {
       "Where to strike {saved_row.damage.spots.with_noun("bell", "bells")} in your saved row couldn't be read."
     </p>
   }
-  if bench.is_unreadable {
+  if saved_bench.is_unreadable {
     <p class="refusal" role="alert">"The bell that was on the bench couldn't be read."</p>
   }
 }

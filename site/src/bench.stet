@@ -1,8 +1,5 @@
 // The bell that's being worked on.
-import json { Json }
-import storage
 import extra/undo { History }
-import ./crash_proof
 import ./picture/ripples { Sounding }
 import ./rules/bell { Bell, Cut }
 import ./rules/curve { Point }
@@ -12,28 +9,9 @@ import ./rules/striking { Spot, Voice }
 import ./rules/tones { Partial, Tone, full_sway }
 import ./rules/tuner_check { Way }
 import ./sound/speaker { Speaker }
-import ./this_tab
-
-// `changes` counts a tab's changes to its bench, and `tab` is the id of the one that made the last.
-data Kept is Json { bell: Bell? = none, changes: Int = 0 }
-data Last is Json { bell: Bell? = none, changed_ms: Int = 0, tab: Text? = none, changes: Int = 0 }
-
-const bench_key = "bench"
-
-// Each tab has its own bench, which outlasts a reload.
-live kept = storage.slot(bench_key, Kept {}, area: :session)
-
-// A new tab starts with the bench that was changed last, in whichever tab.
-live last = storage.slot("last-bench", Last {}, area: :unsent, on.outside_change: catch_up())
-
-// When this tab opened, if it's new and its bench is still as it came.
-var new_since_ms: Int? = none
-
-var came_unreadable = false
-pub live is_unreadable = @kept.is_unreadable or @came_unreadable
 
 // While there's none, the page shows the sheet to draw on.
-pub var bell: Bell? = @kept.value.bell
+pub var bell: Bell? = none
 
 pub var history = History<Bell?>.new(max_steps: 200)
 
@@ -74,57 +52,6 @@ pub live still_points: List<Spot> = if @chosen_tone is some(tone) {
   []
 }
 
-task open {
-  if Storage.get(:session, bench_key) is none {
-    // Even a clean sheet is the tab's own. It bypasses the slot, since failing needs no notice.
-    _ = Storage.set(:session, bench_key, json.encode(Kept {}))
-    @new_since_ms = Clock.now().ms()
-    take_last()
-  }
-
-  recover_own_change()
-
-  // An earlier version of the page may have left a bell here, and remembered no last bench.
-  await sleep(crash_proof.recovery_time)
-  if @bell is not none and @last.found is none and not @last.is_unreadable { save_as_last() }
-}
-
-task keep {
-  restart on @bell
-
-  if @bell == @kept.value.bell { return }
-  (@new_since_ms, @came_unreadable) = (none, false)
-  @kept.set(Kept { bell: @bell, changes: @kept.value.changes.checked_add(1) else 0 })
-  save_as_last()
-}
-
-fn save_as_last() {
-  changes = @kept.value.changes
-  @last.set(Last { bell: @bell, changed_ms: Clock.now().ms(), tab: this_tab.id, changes })
-}
-
-fn take_last() {
-  (@bell, @came_unreadable) = (@last.value.bell, @last.is_unreadable)
-  if @bell != @kept.value.bell { @kept.set(Kept { ..@kept.value, bell: @bell }) }
-  settle()
-}
-
-// A crash can take a minute of changes from a tab's own bench, but the last bench outlasts it.
-fn recover_own_change() {
-  if @last.value.tab != this_tab.id or @kept.is_unreadable { return }
-  if @last.value.changes <= @kept.value.changes { return }
-  @kept.set(Kept { bell: @last.value.bell, changes: @last.value.changes })
-  take_last()
-}
-
-// What a crash took is put back a moment after the page opens. Unlike another tab's change, it's
-// older than this tab, unless the clock has been set back.
-fn catch_up() {
-  recover_own_change()
-  opened_ms = @new_since_ms.take() else return
-  if @last.value.changed_ms < opened_ms <= Clock.now().ms() { take_last() }
-}
-
 pub fn cast(stroke: [Point]) {
   made = founding.cast(stroke)
   put(made.bell)
@@ -139,6 +66,12 @@ pub fn finish_casting() {
 pub fn put(next: Bell?) {
   @history.change(edit @bell, it => it = copy next)
   @chosen = none
+  settle()
+}
+
+// Puts a saved bell on the bench, which isn't a step to undo.
+pub fn restore(saved: Bell?) {
+  @bell = saved
   settle()
 }
 

@@ -69,7 +69,11 @@ fn read(text: Text?) -> Known {
   saved = text else return Known { text, row: Row() }
   found = salvage.read(saved)
     else return Known { text, row: none, damage: Damage { is_to_whole_row: true } }
-  Known { text, row: found.row, damage: Damage { bells: found.damaged_bells, spots: found.damaged_spots } }
+  Known {
+    text,
+    row: found.row,
+    damage: Damage { bells: found.damaged_bells, spots: found.damaged_spots },
+  }
 }
 
 fn saved_text() -> Text? { Storage.get(:unsent, row_key) else former_row.text() }

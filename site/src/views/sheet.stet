@@ -30,9 +30,7 @@ pub view Sheet() {
   }
 
   fn extend(event: PointerEvent) {
-    if @pointer_id == event.id {
-      @stroke.push(on_sheet(section.under_pointer(event)))
-    }
+    if @pointer_id == event.id { @stroke.push(on_sheet(section.under_pointer(event))) }
   }
 
   fn finish(event: PointerEvent) {
