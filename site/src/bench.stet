@@ -7,8 +7,8 @@ import ./rules/founding
 import ./rules/recasting { Note }
 import ./rules/striking { Spot, Voice }
 import ./rules/tones { Partial, Tone, full_sway }
-import ./rules/tuner_check { Way }
 import ./sound/speaker { Speaker }
+import ./tuner
 
 // While there's none, the page shows the sheet to draw on.
 pub var bell: Bell? = none
@@ -21,26 +21,15 @@ pub var is_mid_stroke = false
 // While the bell is still in its mold, this is where on the sheet its crown was drawn.
 pub var casting_at: F64? = none
 
-// "Tune it for me" first seeks a way, and leaves the bell alone. Then the bench gets the true bell
-// in one step, and only the page goes through the passes. So no half-tuned bell can be kept.
-pub data Replay { way: Way, length: Duration, passes_made: Size = 0 }
-pub var is_seeking = false
-pub var replay: Replay? = none
-pub live is_being_tuned = @is_seeking or @replay is not none
-
 // The bell that's seen and heard.
-pub live shown: Bell? = if @replay is some(replay) {
-  replay.way.partway(replay.passes_made)
-} else {
-  @bell
-}
+pub live shown: Bell? = tuner.replayed_bell else @bell
 
 pub var chosen: Partial? = none
 pub var last_blow: Spot? = none
 pub var sounding: List<Sounding> = []
 pub var times_rung = 0
 
-pub live is_open = @chosen is not none or @replay is not none
+pub live is_open = @chosen is not none or tuner.is_replaying
 
 pub live chord: List<Tone> = if @shown is some(bell) { tones.of(bell) } else { [] }
 pub live chosen_tone: Tone? = @chord.first_where(tone => tone.partial == @chosen)
@@ -60,7 +49,7 @@ pub fn cast(stroke: [Point]) {
 
 pub fn finish_casting() {
   @casting_at = none
-  strike(striking.usual_spot(@chord))
+  strike_usual_spot()
 }
 
 pub fn put(next: Bell?) {
@@ -77,37 +66,14 @@ pub fn restore(saved: Bell?) {
 
 pub fn recast(note: Note) {
   put(recasting.at(@bell else return, note))
-  strike(striking.usual_spot(@chord))
+  strike_usual_spot()
 }
 
-pub fn set_seeking(is_on: Bool) { @is_seeking = is_on }
+pub live can_undo = tuner.is_searching or @history.can_undo()
 
-pub fn make_true(way: Way, replay_length: Duration) {
-  if @bell != way.before { return }
-  put(copy way.after)
-  @replay = Replay { way, length: max(replay_length, 1ms) }
-}
-
-pub fn replay_to(passes_made: Size) {
-  if edit @replay is some(replay) { replay.passes_made = passes_made }
-}
-
-pub fn finish_replay() {
-  if @replay.take() is not none { strike(striking.usual_spot(@chord)) }
-}
-
-// Closes the bell, whether it's being tuned by hand or not.
-pub fn stop_tuning() {
-  @is_seeking = false
-  finish_replay()
-  choose_none()
-}
-
-pub live can_undo = @is_seeking or @history.can_undo()
-
-// A tuning that's still being sought isn't a step yet, but it's the last thing that was asked for.
+// The tuner's search isn't a step yet, but it's the last thing that was asked for.
 pub fn undo() {
-  if @is_seeking { return set_seeking(false) }
+  if tuner.is_searching { return tuner.call_off() }
   if @history.undo(edit @bell) { settle() }
 }
 
@@ -117,7 +83,8 @@ pub fn redo() {
 
 // Ends whatever was going on with the bell that was here before.
 fn settle() {
-  (@casting_at, @is_seeking, @replay) = (none, false, none)
+  @casting_at = none
+  tuner.call_off()
   if @bell is none { @chosen = none }
   end_stroke()
   hush()
@@ -130,6 +97,8 @@ pub fn strike(spot: Spot) {
   Speaker.play(:noise(:knock))
   Speaker.play(:ring(:bench, striking.voices(@chord, spot)))
 }
+
+pub fn strike_usual_spot() { strike(striking.usual_spot(@chord)) }
 
 // Plays the tone by itself. Choosing it again puts it down.
 pub fn choose(tone: Tone) {

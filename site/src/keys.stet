@@ -2,6 +2,7 @@
 import widgets/shortcuts { Command, Keys }
 import ./belfry
 import ./bench
+import ./tuner
 
 pub type Shortcut = undo | redo | close_bell | ring(hook: Int)
 
@@ -29,7 +30,10 @@ pub fn press(event: KeyEvent) {
   match shortcut {
     :undo => bench.undo()
     :redo => bench.redo()
-    :close_bell => bench.stop_tuning()
+    :close_bell => {
+      tuner.finish()
+      bench.choose_none()
+    }
     :ring(hook) => if not event.repeat { belfry.ring_at(hook) }
   }
 }

@@ -203,7 +203,7 @@ test "a true bell has the same name, mark and pitches wherever it's struck" {
   expect ring_by_key(tab, "2") == higher_up and heard().last() == pitches
 }
 
-test "a blow during the show of a tuning keeps its spot, on the true bell" {
+test "a blow during the replay of a tuning keeps its spot, on the true bell" {
   set_time_limit(120s)
   tab = cast_at_once("Lily")
   tab.set_reduced_motion(false)

@@ -5,6 +5,7 @@ import ./rules/brush_advice { Advice }
 import ./rules/pitch
 import ./rules/tones { Tone }
 import ./rules/true_bell { Goal }
+import ./tuner
 
 pub var brush = Brush.fine
 
@@ -30,7 +31,7 @@ pub live advice: Advice? = if bench.bell is some(bell) and bench.chosen is some(
 
 // The brush can only reach the wall while a tone is chosen, and the bell is open. Nobody else can
 // use it while "Tune it for me" has it.
-pub live next_cut: Cut? = if bench.chosen is none or bench.is_being_tuned {
+pub live next_cut: Cut? = if bench.chosen is none or tuner.is_at_work {
   none
 } else {
   @aimed_at.map(ring => Cut { ring, brush: @brush })

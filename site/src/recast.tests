@@ -79,14 +79,14 @@ test "a bell of foil stays as it is, and the page says that it's too thin" {
 
 test "recasting calls off a search, and takes the true bell if the brush is still at work" {
   set_time_limit(120s)
-  is_seeking = each(true, false)
+  is_mid_search = each(true, false)
   tab = cast_at_once("Lily")
   tab.set_reduced_motion(false)
   tab.click("Tune it for me")
-  if not is_seeking { wait(1s) }
+  if not is_mid_search { wait(1s) }
   recast(tab, "C5")
   wait(3s)
-  expect hum(tab) == "523.3 Hz" and is_marked_true(tab) != is_seeking
+  expect hum(tab) == "523.3 Hz" and is_marked_true(tab) != is_mid_search
 }
 
 test "at C7 on a phone, the church bell is struck and shaved just where it was before" {

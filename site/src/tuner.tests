@@ -83,9 +83,9 @@ type Interruption = hang | undo | reload | draw_another | ask_again | shave
 
 test "however it's interrupted, the lily is as it was cast, or true" {
   set_time_limit(120s)
-  (interruption, is_seeking) = (each(Interruption.all), each(true, false))
+  (interruption, is_mid_search) = (each(Interruption.all), each(true, false))
   tab = start_on_lily()
-  if not is_seeking { wait(1s) }
+  if not is_mid_search { wait(1s) }
   match interruption {
     :hang => tab.click("Hang it up")
     :undo => tab.click("Undo")
@@ -101,7 +101,7 @@ test "however it's interrupted, the lily is as it was cast, or true" {
 
   tab.set_frame_rate(1)
   wait(5s)
-  is_tuned = interruption is :ask_again | :shave or (not is_seeking and interruption != :undo)
+  is_tuned = interruption is :ask_again | :shave or (not is_mid_search and interruption != :undo)
   expected = if is_tuned { tuned(:lily) } else { samples.cast(:lily) }
   if interruption == :hang {
     expect tab.count(css("#sheet")) == 1

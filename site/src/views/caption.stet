@@ -4,6 +4,7 @@ import /site/src/lathe
 import /site/src/rules/bell { Bell, Wall, millimeters }
 import /site/src/rules/pitch
 import /site/src/rules/tones { Tone }
+import /site/src/tuner
 
 pub view Caption(bell: Bell) {
   if lathe.was_refused {
@@ -14,8 +15,8 @@ pub view Caption(bell: Bell) {
 }
 
 fn hint(bell: Bell) -> Text {
-  if bench.is_seeking { return "Looking for a way to make it true…" }
-  if bench.replay is not none { return "Shaving it true…" }
+  if tuner.is_searching { return "Looking for a way to make it true…" }
+  if tuner.is_replaying { return "Shaving it true…" }
   if lathe.stopped_for is some(goal) {
     return "Stopped: another pass takes the {goal.name} past true. Press again to go on."
   }

@@ -8,8 +8,8 @@ import /site/src/picture/solid { Solid }
 import /site/src/rules/bell { Bell }
 import /site/src/rules/curve { ease }
 import /site/src/sound/speaker { Speaker }
+import ../frames
 import ./bronze { Bronze }
-import ./frames
 
 table Phase | start: F64 | end: F64 | caption: Str {
   spinning  | 0.0        | 1.1      | "Spinning the mold…"

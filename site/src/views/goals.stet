@@ -1,6 +1,5 @@
 // How far the bell is from true, and the offer to make it so.
 import icons { Icon }
-import /site/src/bench
 import /site/src/rules/bell { Bell }
 import /site/src/rules/pitch
 import /site/src/rules/true_bell { Goal, tolerated_cents }
@@ -16,7 +15,7 @@ pub view Goals(bell: Bell) {
       if @is_true { <Icon name={icons.badge_check}/>"This bell is true" }
     </p>
     if not @is_true {
-      <button class="small" aria-busy={bench.is_being_tuned} on.click={tuner.start()}>
+      <button class="small" aria-busy={tuner.is_at_work} on.click={tuner.start()}>
         "Tune it for me"
       </button>
     }

@@ -86,6 +86,7 @@
 @media (prefers-reduced-motion: no-preference) {
   .swung { animation: rebound 0.3s ease-out }
   .swung .shock { animation: spread 0.5s ease-out }
+  .scrubbing { animation: scrub 0.18s ease-in-out infinite }
 }
 
 @keyframes rebound {
@@ -95,4 +96,8 @@
 @keyframes spread {
   from { opacity: 0.9 }
   to { scale: 4.5 }
+}
+
+@keyframes scrub {
+  50% { translate: -5px 2px }
 }

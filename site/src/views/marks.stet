@@ -82,6 +82,11 @@ pub view BrushHead(wall: Section, ring: Int) {
   </g>
 }
 
+// The brush in the tuner's replay, which scrubs to and fro.
+pub view BrushAtWork(wall: Section, ring: Int) {
+  <g class="scrubbing"><BrushHead wall={wall} ring={ring}/></g>
+}
+
 // A handle points in its usual direction, or is lifted to the left to clear the caption.
 fn handle_angle(tip: Point, usual: Point, length: F64) -> F64 {
   steepest = ((lowest_handle - tip.y) / length).clamp(-1.0, 1.0)

@@ -7,8 +7,8 @@ import /site/src/picture/section { Section }
 import /site/src/picture/solid { Solid }
 import /site/src/rules/bell { ring_count }
 import /site/src/rules/curve
+import ../frames
 import ./bronze { Bronze }
-import ./frames
 
 pub const open_sweep = 0.73 * tau
 const opening_seconds = 0.4

@@ -6,12 +6,12 @@ import /site/src/picture/section { Camera, Section }
 import /site/src/rules/bell { Bell, RingIndex, lip }
 import /site/src/rules/curve { Point }
 import /site/src/rules/striking { Spot }
+import /site/src/tuner
 import ./caption { Caption }
 import ./highlights { Highlights }
-import ./marks { BrushHead, Hanger, Mallet, Motion }
+import ./marks { BrushAtWork, BrushHead, Hanger, Mallet, Motion }
 import ./mouse
 import ./moving_bell { MovingBell }
-import ./replay { BrushAtWork }
 
 // A hand that's held still wanders by up to this many of the screen's pixels.
 const tremor = 3.0
@@ -133,7 +133,7 @@ pub view Stage(bell: Bell) {
     if bench.chosen_tone is some(tone) { <Motion wall={@wall} tone={tone}/> }
     if lathe.advice is some(advice) { <Highlights wall={@wall} advice={advice}/> }
     if lathe.next_cut is some(cut) { <BrushHead wall={@wall} ring={cut.ring}/> }
-    if bench.replay is some(replay) { <BrushAtWork wall={@wall} replay={replay}/> }
+    if tuner.next_cut is some(cut) { <BrushAtWork wall={@wall} ring={cut.ring}/> }
     if @mallet is some(spot) {
       <Mallet wall={@wall} spot={spot} x={@mallet_x}/>
     } else if @struck_still_point is some(spot) {
