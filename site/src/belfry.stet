@@ -1,6 +1,7 @@
 // The finished bells, which are kept in the browser.
 import widgets/toasts
 import ./bench
+import ./ringing
 import ./rules/bell { Bell }
 import ./rules/music { Piece }
 import ./rules/octave
@@ -44,7 +45,7 @@ pub fn hang_octave() {
 
 // Returns false if they don't fit. The bench keeps its copy unless the row has been saved.
 fn hang_from_bench(bells: [Bell]) -> Bool {
-  last_blow = bench.last_blow
+  last_blow = ringing.last_blow
   if not saved_row.change(it => it.hang(bells, last_blow)) { return false }
   if last_blow is some(spot)
       and bells.any(bell => striking.hung_spot(tones.of(bell), spot) != spot) {
@@ -86,7 +87,7 @@ task perform {
 // The copy is struck as the row strikes it, so that hanging it again keeps the sound.
 pub fn copy_to_bench(entry: Hung) {
   bench.put(copy entry.bell)
-  bench.strike(striking.hung_spot(bench.chord, entry.spot))
+  ringing.strike(striking.hung_spot(ringing.chord, entry.spot))
 }
 
 pub fn move(id: Int, hook: Size) { saved_row.change(it => it.move(id, hook)) }

@@ -2,6 +2,7 @@
 import widgets/shortcuts { Command, Keys }
 import ./belfry
 import ./bench
+import ./ringing
 import ./tuner
 
 pub type Shortcut = undo | redo | close_bell | ring(hook: Int)
@@ -32,7 +33,7 @@ pub fn press(event: KeyEvent) {
     :redo => bench.redo()
     :close_bell => {
       tuner.finish()
-      bench.choose_none()
+      ringing.choose_none()
     }
     :ring(hook) => if not event.repeat { belfry.ring_at(hook) }
   }

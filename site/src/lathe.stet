@@ -1,5 +1,6 @@
 // The tuning brush: where it is, whether it's cutting, and where it would do most.
 import ./bench
+import ./ringing
 import ./rules/bell { Bell, Brush, Cut, RingIndex }
 import ./rules/brush_advice { Advice }
 import ./rules/pitch
@@ -23,7 +24,7 @@ var progress = Progress.fresh
 data Stop { goal: Goal, bell: Bell, cut: Cut }
 var stop: Stop? = none
 
-pub live advice: Advice? = if bench.bell is some(bell) and bench.chosen is some(partial) {
+pub live advice: Advice? = if bench.bell is some(bell) and ringing.chosen is some(partial) {
   brush_advice.advise(bell, partial, @brush)
 } else {
   none
@@ -31,7 +32,7 @@ pub live advice: Advice? = if bench.bell is some(bell) and bench.chosen is some(
 
 // The brush can only reach the wall while a tone is chosen, and the bell is open. Nobody else can
 // use it while "Tune it for me" has it.
-pub live next_cut: Cut? = if bench.chosen is none or tuner.is_at_work {
+pub live next_cut: Cut? = if ringing.chosen is none or tuner.is_at_work {
   none
 } else {
   @aimed_at.map(ring => Cut { ring, brush: @brush })
@@ -51,7 +52,7 @@ pub live stopped_for: Goal? = if @stop is some(stop)
 // While it's cutting, or has just been refused or stopped, the brush keeps its ring as the wall
 // moves.
 pub live is_planted =
-  @held_by is not none or bench.is_mid_stroke or @was_refused or @stopped_for is not none
+  @held_by is not none or bench.is_mid_press or @was_refused or @stopped_for is not none
 
 // How many cents the next pass would move a tone, or none if it would be refused.
 pub fn forecast(tone: Tone) -> F64? {
@@ -72,7 +73,7 @@ pub fn press(pointer_id: Int) {
 pub fn lift() {
   @held_by = none
   @progress = :fresh
-  bench.end_stroke()
+  bench.end_press()
 }
 
 pub fn make_pass() {
@@ -90,7 +91,7 @@ pub fn make_pass() {
 
 // It's none unless the next pass would take the chosen tone past true.
 fn stop_ahead() -> Stop? {
-  goal = try Goal.all.first_where(goal => goal.partial == bench.chosen)
+  goal = try Goal.all.first_where(goal => goal.partial == ringing.chosen)
   ahead = Stop { goal, bell: try bench.bell, cut: try @next_cut }
   if goal.is_passed_by(ahead.bell, ahead.cut) { ahead } else { none }
 }
@@ -107,7 +108,7 @@ task keep_shaving {
 }
 
 task put_away {
-  run while bench.chosen is none
+  run while ringing.chosen is none
 
   lift()
   aim(none)

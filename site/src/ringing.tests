@@ -66,7 +66,7 @@ test "a tone that barely moves is under 1%, and only a still one is silent" {
 test "at every ring, each figure says how far its tone moves there" {
   set_time_limit(120s)
   pattern = each(Pattern.all)
-  chord = tones.of(samples.cast(pattern))
+  expected = tones.of(samples.cast(pattern))
   tab = new_tab()
   cast(tab, pattern: pattern.label)
   tab.focus(css("#bell"))
@@ -74,7 +74,7 @@ test "at every ring, each figure says how far its tone moves there" {
     tab.press("enter")
     for i, figure in tab.texts(css(".level")) {
       // A percent is 10,000 of these.
-      moved = chord[i].sways[ring].abs()
+      moved = expected[i].sways[ring].abs()
       expect match figure {
         "silent" => moved == 0
         "<1%" => 0 < moved < 10_000

@@ -3,6 +3,7 @@
 import worker
 import ./bench
 import ./frames
+import ./ringing
 import ./rules/bell { Bell, Cut }
 import ./rules/true_bell
 import ./rules/tuner_check { Way }
@@ -42,7 +43,7 @@ pub fn start() {
 pub fn finish() {
   was_replaying = @is_replaying
   call_off()
-  if was_replaying { bench.strike_usual_spot() }
+  if was_replaying { ringing.strike_usual_spot() }
 }
 
 // Stops without a sound.

@@ -1,6 +1,6 @@
 // The line under the bell, which says what a press would do.
-import /site/src/bench
 import /site/src/lathe
+import /site/src/ringing
 import /site/src/rules/bell { Bell, Wall, millimeters }
 import /site/src/rules/pitch
 import /site/src/rules/tones { Tone }
@@ -21,7 +21,7 @@ fn hint(bell: Bell) -> Text {
     return "Stopped: another pass takes the {goal.name} past true. Press again to go on."
   }
 
-  tone = bench.chosen_tone else return "Strike it high and low. Each height has its own sound."
+  tone = ringing.chosen_tone else return "Strike it high and low. Each height has its own sound."
   cut = lathe.next_cut else return "Strike on the left. Press and hold on the right to shave."
   "The wall is {thickness(bell.rings[cut.ring].wall)} here. {forecast(tone)}"
 }

@@ -4,6 +4,7 @@ import /site/src/bench
 import /site/src/lathe
 import /site/src/picture/aiming
 import /site/src/picture/section { Section, svg_points, tilt }
+import /site/src/ringing
 import /site/src/rules/bell { ring_count }
 import /site/src/rules/curve { Point, point }
 import /site/src/rules/striking { Spot }
@@ -39,7 +40,7 @@ pub view Mallet(wall: Section, spot: Spot, x: F64) {
 
   <path class="aim" d={front_arc(wall, spot)}/>
   <g transform="translate({@head.x} {@head.y})">
-    <g class="mallet" class.swung={bench.last_blow == spot} key={bench.times_rung}>
+    <g class="mallet" class.swung={ringing.last_blow == spot} key={ringing.times_rung}>
       <circle class="shock" r="12"/>
       <line x2={mallet_length * @angle.cos()} y2={mallet_length * @angle.sin()}/>
       <circle r="12"/>
@@ -54,7 +55,7 @@ pub view Motion(wall: Section, tone: Tone) {
   })
 
   <polygon class="halo" points={svg_points(curve.mirrored(wall.outer + @halo.reversed()))}/>
-  for i, spot in bench.still_points key i {
+  for i, spot in ringing.still_points key i {
     edge = curve.along(wall.outer, spot.position())
     label_x = max(-edge.x - 52.0, leftmost_label)
     <g class="still">

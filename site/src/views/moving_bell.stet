@@ -5,6 +5,7 @@ import /site/src/lathe
 import /site/src/picture/ripples
 import /site/src/picture/section { Section }
 import /site/src/picture/solid { Solid }
+import /site/src/ringing
 import /site/src/rules/bell { ring_count }
 import /site/src/rules/curve
 import ../frames
@@ -18,10 +19,10 @@ pub view MovingBell(wall: Section) {
   var swept = tau
   live wanted_sweep = if bench.is_open { open_sweep } else { tau }
   live highlights = List.filled_by(ring_count, ring => lathe.advice?.strength(ring) else 0.0)
-  live bends = ripples.after(@seconds_rung, bench.sounding)
+  live bends = ripples.after(@seconds_rung, ringing.sounding)
 
   task quiver {
-    restart on bench.times_rung
+    restart on ringing.times_rung
 
     await frames.animate(ripples.lasting_seconds, elapsed => @seconds_rung = elapsed)
   }

@@ -3,6 +3,7 @@ import icons { Icon }
 import /site/src/belfry
 import /site/src/bench
 import /site/src/lathe
+import /site/src/ringing
 import /site/src/rules/bell { Bell, Brush, centimeters }
 import /site/src/rules/octave
 import /site/src/rules/pitch
@@ -19,7 +20,7 @@ pub view Panel(bell: Bell) {
   <Goals bell={bell}/>
   <ToneList/>
   <div class="tools">
-    if bench.chosen is none {
+    if ringing.chosen is none {
       <p>
         "Choose a tone to hear it alone, and to see where to tune it. A cent (¢) is a hundredth of a semitone."
       </p>
@@ -66,7 +67,7 @@ view TuningTools() {
       </button>
     }
   </div>
-  <button class="small" on.click={bench.strike_still_point()}>"Strike its still point"</button>
+  <button class="small" on.click={ringing.strike_still_point()}>"Strike its still point"</button>
 }
 
 fn measurements(bell: Bell) -> Text {

@@ -1,8 +1,8 @@
 // The cast bell, and the pointer and the keys that work on it.
-import /site/src/bench
 import /site/src/lathe
 import /site/src/picture/aiming
 import /site/src/picture/section { Camera, Section }
+import /site/src/ringing
 import /site/src/rules/bell { Bell, RingIndex, lip }
 import /site/src/rules/curve { Point }
 import /site/src/rules/striking { Spot }
@@ -27,11 +27,12 @@ pub view Stage(bell: Bell) {
   // It's none unless the pointer has the brush.
   var hand: Hand? = none
   live wall = Section(bell, Camera.fitting(bell))
-  live struck_still_point: Spot? = bench.still_points.first_where(spot => spot == bench.last_blow)
+  live struck_still_point: Spot? =
+    ringing.still_points.first_where(spot => spot == ringing.last_blow)
 
   // A finger or the keys leave their tool on the bell, where it would hide the button's blow.
   task make_way {
-    restart on bench.times_rung
+    restart on ringing.times_rung
 
     if @struck_still_point is some(spot) and @mallet != spot { put_tools_down() }
   }
@@ -58,10 +59,10 @@ pub view Stage(bell: Bell) {
     }
 
     put_tools_down()
-    if lathe.held_by is not none or (bench.chosen is not none and pointer.x > 0.0) {
+    if lathe.held_by is not none or (ringing.chosen is not none and pointer.x > 0.0) {
       aim_brush(pointer)
     } else {
-      @mallet = aiming.spot_under(@wall, pointer, still_points: bench.still_points)
+      @mallet = aiming.spot_under(@wall, pointer, still_points: ringing.still_points)
       @mallet_x = pointer.x
     }
   }
@@ -69,7 +70,7 @@ pub view Stage(bell: Bell) {
   fn press(event: PointerEvent) {
     if event.button != 0 or lathe.held_by is not none { return }
     follow(event)
-    if @mallet is some(spot) { bench.strike(spot) }
+    if @mallet is some(spot) { ringing.strike(spot) }
     if lathe.next_cut is not none { lathe.press(event.id) }
   }
 
@@ -85,7 +86,7 @@ pub view Stage(bell: Bell) {
   fn move_by_keys(rings: Int, wants_brush: Bool) {
     @keyed_ring = (@keyed_ring + rings).clamp(0, lip)
     put_tools_down()
-    if wants_brush and bench.chosen is not none {
+    if wants_brush and ringing.chosen is not none {
       lathe.aim(@keyed_ring)
     } else {
       @mallet = Spot.on_ring(@keyed_ring)
@@ -94,7 +95,10 @@ pub view Stage(bell: Bell) {
   }
 
   fn use_tool() {
-    if lathe.next_cut is none { return bench.strike(@mallet else Spot.on_ring(@keyed_ring)) }
+    if lathe.next_cut is none {
+      return ringing.strike(@mallet else Spot.on_ring(@keyed_ring))
+    }
+
     lathe.make_pass()
   }
 
@@ -130,7 +134,7 @@ pub view Stage(bell: Bell) {
     on.contextmenu={event.prevent_default()}
   >
     <Hanger crown={@wall.outer[0]}/>
-    if bench.chosen_tone is some(tone) { <Motion wall={@wall} tone={tone}/> }
+    if ringing.chosen_tone is some(tone) { <Motion wall={@wall} tone={tone}/> }
     if lathe.advice is some(advice) { <Highlights wall={@wall} advice={advice}/> }
     if lathe.next_cut is some(cut) { <BrushHead wall={@wall} ring={cut.ring}/> }
     if tuner.next_cut is some(cut) { <BrushAtWork wall={@wall} ring={cut.ring}/> }

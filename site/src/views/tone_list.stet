@@ -1,6 +1,6 @@
 // The bell's tones, from low to high.
-import /site/src/bench
 import /site/src/lathe
+import /site/src/ringing
 import /site/src/rules/pitch
 import /site/src/rules/striking
 import /site/src/rules/tones { Tone, full_sway }
@@ -16,7 +16,7 @@ pub view ToneList() {
       </span>
     </div>
     <ol aria-label="Tones, from low to high">
-      for tone in bench.chord { <li><ToneRow tone={tone}/></li> }
+      for tone in ringing.chord { <li><ToneRow tone={tone}/></li> }
     </ol>
   </div>
 }
@@ -28,8 +28,8 @@ view ToneRow(tone: Tone) {
     id="tone-{tone.partial.name}"
     class="plain tone"
     class.in-tune={@nearest.is_in_tune()}
-    aria-pressed={bench.chosen == tone.partial}
-    on.click={bench.choose(tone)}
+    aria-pressed={ringing.chosen == tone.partial}
+    on.click={ringing.choose(tone)}
   >
     <span class="name">{tone.partial.label}</span>
     <span class="hertz">"{tone.hertz().to_fixed(1)} Hz"</span>
@@ -40,7 +40,7 @@ view ToneRow(tone: Tone) {
       <span class="forecast">
         {lathe.forecast(tone).map(cents => pitch.signed(cents, places: 1)) else "–"}
       </span>
-    } else if bench.last_blow is some(spot) {
+    } else if ringing.last_blow is some(spot) {
       <Level loudness={striking.loudness(tone, spot)}/>
     }
   </button>
@@ -51,7 +51,7 @@ view Level(loudness: Int) {
   live percent = (100 * loudness).ceil_div(full_sway)
 
   <span class="level" class.silent={loudness == 0}>
-    <i style.width="{@percent}%" key={bench.times_rung}></i>
+    <i style.width="{@percent}%" key={ringing.times_rung}></i>
     if loudness == 0 {
       "silent"
     } else if 100 * loudness < full_sway {
