@@ -172,16 +172,6 @@ pub fn voices(tones: [Tone], spot: Spot) -> List<Voice> {
     .map(tone => Voice { millihertz: tone.millihertz, loudness: loudness(tone, spot) })
 
   claim every voice in result { 0 < voice.loudness <= full_sway }
-  claim every voice in result {
-    any tone in tones {
-      voice.millihertz == tone.millihertz and not is_still(tone, spot)
-    }
-  }
-
-  claim every tone in tones {
-    is_still(tone, spot)
-      or result.has(Voice { millihertz: tone.millihertz, loudness: loudness(tone, spot) })
-  }
 
   var woken = List<Voice>()
   for tone in tones {
